@@ -1,0 +1,68 @@
+// The room's trick: where a twin stands sets its size, and its size sets how long its steps take.
+import json { Json }
+import ./melody { steps_per_beat }
+import ./vector { Vector }
+
+pub const floor_width = 1000
+
+// Sizes are in thousandths of this, which is a twin's size in the middle of the room.
+pub const life_size = 1000
+pub const tiniest = 400
+pub const hugest = 2500
+
+pub const slowest_pace = 50
+pub const quickest_pace = 180
+
+// Time is counted in whole microseconds, so that "the same instant" is exact and not just close.
+pub type Micros = Int
+pub const second: Micros = 1_000_000
+
+pub type Coordinate = Int where 0 <= it <= floor_width
+
+// The beats a minute of a twin who stands in the middle of the room.
+pub type Pace = Int where slowest_pace <= it <= quickest_pace
+
+// A place on the square floor. The tiny corner is at 0, 0, and the huge one is opposite.
+pub data Spot { x: Coordinate, y: Coordinate }
+pub Spot is Json
+
+// A point that's beyond the floor gives the spot by the nearest wall.
+pub fn Spot.nearest(point: Vector) -> Spot {
+  Spot {
+    x: point.x.round().to_int_clamped(0, floor_width),
+    y: point.y.round().to_int_clamped(0, floor_width),
+  }
+}
+
+pub fn Spot.point(self) -> Vector { Vector(F64(@x), F64(@y)) }
+
+// This ratio stays close to an exponential, so a stride changes the tempo by about the same
+// musical amount anywhere in the room, and it needs only whole numbers.
+pub fn Spot.size(self) -> Int {
+  claim tiniest <= result <= hugest
+
+  depth = @x + @y
+  life_size * (4000 + 3 * depth) / (10_000 - 3 * depth)
+}
+
+// How long one step of the melody takes here.
+pub fn Spot.step_time(self, pace: Pace) -> Micros {
+  // No corner is so quick that its notes blur into a buzz, or so slow that the music stalls.
+  claim second / 20 <= result <= 3 * second / 2
+
+  60 * second / (pace * steps_per_beat) * @size() / life_size
+}
+
+// Walking toward the huge corner never makes a twin smaller or quicker.
+pub proof fn the_room_slants_one_way(from: Spot, to: Spot, pace: Pace) {
+  require from.x + from.y <= to.x + to.y
+  claim from.size() <= to.size()
+  claim from.step_time(pace) <= to.step_time(pace)
+}
+
+// The beats a minute, to the nearest one, at which a step takes this long.
+pub fn tempo(step_time: Micros) -> Int {
+  (60 * second / steps_per_beat + step_time / 2) / step_time
+}
+
+pub fn seconds(time: Micros) -> F64 { F64(time) / F64(second) }

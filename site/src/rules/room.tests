@@ -1,0 +1,18 @@
+const tiny_corner = Spot { x: 0, y: 0 }
+const middle = Spot { x: 500, y: 500 }
+const huge_corner = Spot { x: 1000, y: 1000 }
+
+test "one corner is tiny and quick, and the other is huge and slow" {
+  spots = [tiny_corner, middle, huge_corner]
+  expect spots.map(spot => spot.size()) == [400, 1000, 2500]
+  expect spots.map(spot => spot.step_time(120)) == [100_000, 250_000, 625_000]
+  expect spots.map(spot => tempo(spot.step_time(120))) == [300, 120, 48]
+}
+
+test "the middle and the other two corners keep the room's pace" (pace: Pace) {
+  spot = each(middle, Spot { x: 1000, y: 0 }, Spot { x: 0, y: 1000 })
+  expect tempo(spot.step_time(pace)) == pace
+}
+
+expect Spot.nearest(Vector(-40.0, 1200.0)) == Spot { x: 0, y: 1000 }
+expect Spot.nearest(Vector(10.4, 10.6)) == Spot { x: 10, y: 11 }
