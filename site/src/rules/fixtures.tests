@@ -1,0 +1,51 @@
+// Pieces for the other tests to share.
+import ./melody { Degree }
+import ./piece { Piece }
+import ./room { Pace, Spot }
+import ./twin { Name, Twin }
+import ./walk { Walk }
+
+pub fn standing_at(x: room.Coordinate, y: room.Coordinate) -> Walk { Walk.along([Spot { x, y }]) }
+
+// The twins stand still, so that every time can be worked out by hand. The notes are C D E G A.
+//
+//          a step takes   enters at   notes at                       leaves at
+//     Ada  0.1            2.1         2.1  2.2    2.4    2.5  2.7    2.9
+//     Bob  0.25           1.5         1.5  1.75   2.25   2.5  3      3.5
+//     Eve  0.625          0           0    0.625  1.875  2.5  3.75   5
+pub fn trio() -> Piece {
+  tune = melody.parse("34.5*7.8.") else panic("that's a melody")
+  twins: List<Twin> = [
+    Twin { name: :ada, walk: standing_at(0, 0), instrument: :music_box, register: :high },
+    Twin { name: :bob, walk: standing_at(500, 500) },
+    Twin { name: :eve, walk: standing_at(1000, 1000), instrument: :harp, register: :low },
+  ]
+  Piece.from_parts(tune, :major, 120, twins) else panic("that's a piece")
+}
+
+pub data Scribble { first: Spot, rest: List<Spot> }
+
+pub fn Scribble.walk(self) -> Walk { Walk.along([@first] + @rest) }
+
+// Plain values that a test can generate, all of which make a piece.
+pub data Sketch { notes: List<Degree?>, mark: u8, pace: Pace, scribbles: List<Scribble> }
+
+pub fn Sketch.piece(self) -> Piece {
+  var piece = trio()
+  piece.pace = @pace
+  for step, note in @notes[..min(@notes.size, melody.most_steps)] {
+    if step == piece.melody.steps.size { piece.melody.add_bar() }
+    if note is some(degree) { piece.melody.write(step, degree) } else { piece.melody.erase(step) }
+  }
+
+  piece.melody.move_mark(Int(@mark) % piece.melody.steps.size)
+  for i, scribble in @scribbles[..min(@scribbles.size, Name.all.size)] {
+    if i < piece.twins.size {
+      piece.redraw(i, scribble.walk())
+    } else {
+      piece.add_twin(scribble.walk())
+    }
+  }
+
+  piece
+}

@@ -1,0 +1,75 @@
+// All that the composer decides. The entrances aren't here, since they follow from it.
+import json { Json }
+import ./melody { Melody }
+import ./room { Micros, Pace }
+import ./scale { Scale }
+import ./twin { Instrument, Name, Register, Twin }
+import ./walk { Walk }
+
+pub const fewest_twins = 2
+
+pub type Piece {
+  pub melody: Melody,
+  pub scale: Scale,
+  pub pace: Pace,
+  pub readonly twins: List<Twin>,
+}
+  claim @twins.size >= fewest_twins
+  // allow(slow-guard): There are six names, so a longer list fails by its seventh twin.
+  claim every later in 0..@twins.size {
+    every earlier in 0..later { @twins[earlier].name != @twins[later].name }
+  }
+
+pub Piece is Json
+
+// Returns none if there are too few twins, or if two of them share a name.
+pub fn Piece.from_parts(melody: Melody, scale: Scale, pace: Pace, twins: List<Twin>) -> Piece? {
+  if twins.size < fewest_twins { return none }
+  for i, later in twins {
+    if twins[..i].any(earlier => earlier.name == later.name) { return none }
+  }
+
+  Piece { melody, scale, pace, twins }
+}
+
+// How long each step takes for the twin at this index.
+pub fn Piece.tempo_curve(self, index: Int) -> List<Micros> {
+  require 0 <= index < @twins.size
+
+  @twins[index].walk.tempo_curve(@melody.steps.size, @pace)
+}
+
+pub fn Piece.redraw(edit self, index: Int, walk: Walk) {
+  require 0 <= index < @twins.size
+  claim @twins.size == old @twins.size and @twins[index].walk == walk
+  claim @melody == old @melody
+  claim every other in 0..@twins.size {
+    other == index or @tempo_curve(other) == (old self).tempo_curve(other)
+  }
+
+  @twins[index].walk = walk
+}
+
+pub fn Piece.set_instrument(edit self, index: Int, instrument: Instrument) {
+  @twins[index].instrument = instrument
+}
+
+pub fn Piece.set_register(edit self, index: Int, register: Register) {
+  @twins[index].register = register
+}
+
+// The name that the next twin would get, or none if the room is full.
+pub fn Piece.free_name(self) -> Name? {
+  Name.all.first_where(name => @twins.all(twin => twin.name != name))
+}
+
+pub fn Piece.add_twin(edit self, walk: Walk) {
+  name = @free_name() else return
+  @twins.push(Twin { name, walk })
+}
+
+pub fn Piece.can_remove_twin(self) -> Bool { @twins.size > fewest_twins }
+
+pub fn Piece.remove_twin(edit self, index: Int) {
+  if @can_remove_twin() { _ = @twins.remove(index) }
+}

@@ -1,0 +1,69 @@
+// Works backward from the marked note, through each twin's changing speed, to find its entrance.
+// Times are counted from the first entrance.
+import ./melody { Degree, Melody }
+import ./piece { Piece }
+import ./room { Micros }
+
+// One step of the melody, as one twin takes it.
+pub data Step { index: Int, note: Degree?, start: Micros, length: Micros }
+
+pub fn Step.end(self) -> Micros { @start + @length }
+
+// One twin's pass through the melody.
+pub type Part { pub readonly steps: List<Step> }
+  claim @steps.size > 0
+  claim every step in @steps { step.length > 0 }
+  // Each step begins just as the one before it ends.
+  claim every i in 1..@steps.size {
+    @steps[i].start == @steps[i - 1].start + @steps[i - 1].length
+  }
+
+pub data Score { parts: List<Part>, meeting: Micros }
+
+pub fn Score.new(piece: Piece) -> Score {
+  claim result.parts.size == piece.twins.size
+
+  // The marked note begins at the same instant in all voices.
+  claim every part in result.parts { part.steps[piece.melody.mark].start == result.meeting }
+
+  // Each twin has the whole melody, and no tempo curve is bent to make them meet.
+  claim every i, part in result.parts { follows(part, piece.melody, piece.tempo_curve(i)) }
+
+  // Nobody would have had to enter before the pass begins, and it doesn't begin with a wait.
+  claim every part in result.parts { part.entrance() >= 0 }
+  claim any part in result.parts { part.entrance() == 0 }
+
+  curves = List.filled_by(piece.twins.size, i => piece.tempo_curve(i))
+  approaches = curves.map(curve => curve[..piece.melody.mark].sum())
+  meeting = approaches.max() else panic("a piece has twins")
+  parts = List.filled_by(curves.size, i => Part(piece.melody, curves[i], meeting - approaches[i]))
+  Score { parts, meeting }
+}
+
+spec fn follows(part: Part, melody: Melody, curve: [Micros]) -> Bool {
+  part.steps.size == melody.steps.size and every i, step in part.steps {
+    step.index == i and step.note == melody.steps[i] and step.length == curve[i]
+  }
+}
+
+fn Part.new(melody: Melody, curve: [Micros], entrance: Micros) -> Part {
+  proved require curve.size == melody.steps.size and every length in curve { length > 0 }
+  claim follows(result, melody, curve)
+  claim every i, step in result.steps { step.start == entrance + curve[..i].sum() }
+
+  Part {
+    steps: List.filled_by(curve.size, index => Step {
+      index,
+      note: melody.steps[index],
+      start: entrance + curve[..index].sum(),
+      length: curve[index],
+    }),
+  }
+}
+
+pub fn Part.entrance(self) -> Micros { @steps[0].start }
+
+pub fn Part.exit(self) -> Micros { @steps[@steps.size - 1].end() }
+
+// When the last twin finishes.
+pub fn Score.length(self) -> Micros { @parts.map(part => part.exit()).max() else 0 }
