@@ -1,0 +1,13 @@
+.plaster { fill: #4d4168 }
+.wainscot { fill: #3b3155 }
+.molding { fill: #75669a }
+.door { fill: #2b2340; stroke: #75669a; stroke-width: 2.5 }
+.door-panel { fill: #372d51 }
+.knob { fill: #c9a86a }
+.pane { fill: #1a2247; stroke: #8a7bb0; stroke-width: 3; stroke-linejoin: round }
+.floor { stroke: #75669a; stroke-width: 2; stroke-linejoin: round }
+.tile { fill: #fff; opacity: 0.075 }
+
+text { fill: var(--muted-foreground); font-family: var(--font-heading); font-style: italic }
+.tiny { font-size: 16px; text-anchor: middle }
+.huge { font-size: 26px; text-anchor: end }
