@@ -1,12 +1,21 @@
+import widgets/toasts
+import widgets/tooltips
+import ./sound/speaker { BrowserSpeaker, Speaker }
 import ./stage/stage { Stage }
+import ./transport { Transport }
+
+with Speaker = BrowserSpeaker {}
 
 view Page() {
   <div class="page dark">
     <header>
       <h1>"Twins in a " <em>"Slanted"</em> " Room"</h1>
+      <Transport/>
     </header>
     <main>
       <Stage/>
     </main>
+    <toasts.ToastList/>
+    <tooltips.Tooltips/>
   </div>
 }

@@ -66,3 +66,5 @@ pub fn tempo(step_time: Micros) -> Int {
 }
 
 pub fn seconds(time: Micros) -> F64 { F64(time) / F64(second) }
+
+pub fn micros(time: F64) -> Micros { (time * F64(second)).round().to_int_clamped() }

@@ -1,0 +1,54 @@
+// What the page tests share: a speaker that remembers, and a tab on the trio from the fixtures.
+import json
+import test_tabs { BrowserTab, open_blank_tab, wait }
+import ./rules/fixtures { trio }
+import ./rules/room { Micros }
+import ./rules/tones { Tone }
+import ./rules/twin { Name }
+import ./sound/speaker { Speaker }
+
+// A tone, with the time on the page's clock at which it sounds.
+pub data Sounding { time: Micros, tone: Tone }
+
+pub port Tape {
+  add(sounding: Sounding)
+  heard() -> List<Sounding>
+  drop_unheard()
+}
+
+pub shared data Reel { soundings: List<Sounding> = [] }
+
+pub Reel is Tape {
+  fn add(edit self, sounding: Sounding) { @soundings.push(sounding) }
+  fn heard(self) -> List<Sounding> { @soundings.filter(has_begun).sorted_by(it => it.time) }
+  fn drop_unheard(edit self) { @soundings.retain(has_begun) }
+}
+
+fn has_begun(sounding: Sounding) -> Bool { sounding.time < Clock.monotonic_micros() }
+
+pub data FakeSpeaker {}
+
+pub FakeSpeaker is Speaker {
+  fn wake(self) -> Bool { true }
+  fn now(self) -> Micros { Clock.monotonic_micros() }
+  fn delay(self) -> Micros { 0 }
+  fn play(self, tone: Tone, time: Micros) { Tape.add(Sounding { time, tone }) }
+  fn hush(self) { Tape.drop_unheard() }
+}
+
+// The fake speaker's clock moves only at the end of a wait, so a long one would be a stall.
+pub fn listen(time: Duration) {
+  for _ in 0..time / 50ms { wait(50ms) }
+}
+
+pub fn heard_from(name: Name) -> List<Sounding> { Tape.heard().filter(it => it.tone.twin == name) }
+
+pub fn pitches(name: Name) -> List<Int> { heard_from(name).map(it => it.tone.pitch) }
+
+pub fn open_trio() -> BrowserTab {
+  tab = open_blank_tab()
+  tab.store(:local, "piece", json.encode(trio()))
+  tab.visit("/")
+  tab.set_frame_rate(20)
+  tab
+}

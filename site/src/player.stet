@@ -1,0 +1,86 @@
+// Plays the piece, one pass after another. The speaker's clock leads, and the picture follows it.
+import widgets/toasts
+import ./rules/pass { Pass }
+import ./rules/room { Micros, second }
+import ./rules/tones
+import ./sound/speaker { Speaker }
+import ./studio
+
+const rest_between_passes = 3 * second / 2
+const run_up_to_meeting = 3 * second
+
+pub var is_playing = false
+pub var is_repeating = true
+pub var position: Micros = 0
+
+// This is none between passes, and the next one then begins at `position`.
+var current_pass: Pass? = none
+
+pub fn play() {
+  if not Speaker.wake() {
+    return toasts.show("This browser can't make sound.", kind: :error)
+  }
+
+  if @position >= studio.score.length() { seek(0) }
+  @is_playing = true
+}
+
+pub fn pause() {
+  if @current_pass is some(pass) { seek(pass.position(Speaker.now())) }
+  @is_playing = false
+}
+
+pub fn toggle() {
+  if @is_playing { pause() } else { play() }
+}
+
+pub fn toggle_repeat() { @is_repeating = not @is_repeating }
+
+pub fn play_meeting() {
+  seek(studio.score.meeting - run_up_to_meeting)
+  play()
+}
+
+pub fn seek(time: Micros) {
+  if @current_pass is not none { Speaker.hush() }
+  @current_pass = none
+  @position = time.clamp(0, studio.score.length())
+}
+
+task feed_speaker {
+  run while @is_playing
+
+  loop {
+    deal_tones()
+    await sleep(50ms)
+  }
+}
+
+fn deal_tones() {
+  now = Speaker.now()
+  var pass = @current_pass else Pass(@position, now)
+
+  // A hidden tab's timers may run only once a second.
+  lookahead = if Window.is_visible() { 2 * second / 5 } else { 2 * second }
+  stretch = pass.deal(now, lookahead)
+  for tone in tones.of_all_twins(studio.piece, studio.score, stretch) {
+    Speaker.play(tone, pass.origin + tone.start)
+  }
+
+  @current_pass = pass
+  if pass.position(now) >= studio.score.length() + rest_between_passes {
+    @current_pass = none
+    @position = 0
+    @is_playing = @is_repeating
+  }
+}
+
+task move_playhead {
+  run while @is_playing
+
+  loop {
+    _ = await Window.next_frame()
+    pass = @current_pass else continue
+    @position = min(pass.position(Speaker.now() - Speaker.delay()), studio.score.length())
+  }
+}

@@ -1,0 +1,80 @@
+import test_tabs { wait }
+import ./helpers { FakeSpeaker, Reel, Tape, heard_from, listen, open_trio, pitches }
+import ./rules/twin { Name }
+
+with test_tabs, Tape = Reel {}, Speaker = FakeSpeaker {}
+
+const tune: List<Int> = [60, 62, 64, 67, 69]
+
+// When a twin's notes were heard, counted from the first note that anyone played.
+fn milliseconds(name: Name) -> List<Int> {
+  first = Tape.heard()[0].time
+  heard_from(name).map(it => (it.time - first) / 1000)
+}
+
+fn expect_each_twin_played(notes: List<Int>) {
+  expect pitches(:ada) == notes.map(pitch => pitch + 12)
+  expect pitches(:bob) == notes
+  expect pitches(:eve) == notes.map(pitch => pitch - 12)
+}
+
+test "each twin plays every note once, and the marked ones sound together" {
+  tab = open_trio()
+  tab.click("Repeat")
+  tab.click("Play")
+  listen(15s)
+  expect_each_twin_played(tune)
+  expect milliseconds(:ada) == [2100, 2200, 2400, 2500, 2700]
+  expect milliseconds(:bob) == [1500, 1750, 2250, 2500, 3000]
+  expect milliseconds(:eve) == [0, 625, 1875, 2500, 3750]
+  expect Set.of(Tape.heard().filter(it => it.tone.is_marked).map(it => it.time)).size == 1
+  expect tab.is_visible("Play")
+}
+
+test "the piece repeats, even in a hidden tab" {
+  tab = open_trio()
+  tab.click("Play")
+  if each(false, true) { tab.hide() }
+  listen(12s)
+  expect_each_twin_played(tune + tune)
+}
+
+test "pausing over and over loses and doubles nothing" {
+  tab = open_trio()
+  for _ in 0..12 {
+    tab.click("Play")
+    listen(450ms)
+    tab.click("Pause")
+    so_far = Tape.heard().size
+    listen(1s)
+    expect Tape.heard().size == so_far
+  }
+
+  expect_each_twin_played(tune)
+}
+
+test "rewinding begins a new pass" {
+  tab = open_trio()
+  tab.click("Play")
+  listen(1700ms)
+  tab.click("Rewind")
+  listen(5s)
+  expect pitches(:bob) == [60] + tune
+}
+
+test "a browser with no sound says so" {
+  tab = open_trio()
+  Speaker.wake.answer_next(false)
+  tab.click("Play")
+  expect tab.is_visible("This browser can't make sound.") and tab.is_visible("Play")
+}
+
+test "a page that keeps stalling still plays every note, and the twins still meet" {
+  tab = open_trio()
+  tab.click("Repeat")
+  tab.click("Play")
+  for _ in 0..20 { wait(2s) }
+
+  expect_each_twin_played(tune)
+  expect Set.of(Tape.heard().filter(it => it.tone.is_marked).map(it => it.time)).size == 1
+}

@@ -1,0 +1,60 @@
+// The page's way out to the ear. It's a port so that tests can listen.
+import browser
+import ../rules/room { Micros, micros }
+import ../rules/tones { Tone }
+import ./synth { Synth }
+
+pub port Speaker {
+  // A browser allows sound only after a click or a key press, so a handler has to call this first.
+  // It gives false if there's no way to make sound.
+  wake() -> Bool
+  now() -> Micros
+
+  // How long sound takes to come out, which is noticeable with wireless headphones.
+  delay() -> Micros
+  play(tone: Tone, time: Micros)
+  hush()
+}
+
+var context: AudioContext? = none
+var voices: Synth? = none
+
+pub data BrowserSpeaker {}
+
+pub BrowserSpeaker is Speaker {
+  fn wake(self) -> Bool { wake_context() }
+  fn now(self) -> Micros { context_time() }
+  fn delay(self) -> Micros { output_delay() }
+  fn play(self, tone: Tone, time: Micros) { play_tone(tone, time) }
+  fn hush(self) { hush_voices() }
+}
+
+fn wake_context() -> Bool {
+  if not window.supports("AudioContext") { return false }
+  audio = @context else AudioContext()
+  if @voices is none { @voices = Synth(audio) }
+  @context = audio
+  resume(audio)
+  true
+}
+
+action resume(audio: AudioContext) {
+  overlap if running
+
+  await audio.resume()
+}
+
+fn context_time() -> Micros { micros(@context?.current_time else 0.0) }
+
+fn output_delay() -> Micros {
+  audio = @context else return 0
+  if audio.supports("outputLatency") { micros(audio.output_latency) } else { 0 }
+}
+
+fn play_tone(tone: Tone, time: Micros) {
+  if @voices is some(voices) { voices.play(tone, time) }
+}
+
+fn hush_voices() {
+  if edit @voices is some(voices) { voices.hush() }
+}

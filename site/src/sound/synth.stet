@@ -1,0 +1,92 @@
+// Builds each tone from sine waves, and plays it in a small echoing room.
+import browser
+import random
+import ../rules/room { Micros, seconds }
+import ../rules/tones { Tone }
+import ./timbre { Partial }
+
+const note_level = 0.15
+const marked_note_level = 0.25
+
+// The marked note rings on for this many times as long as the others.
+const marked_note_ring = 2.5
+
+// After this many of its fades, a sound is too quiet to hear.
+const fades_to_silence = 7.0
+
+const echo_seconds = 1.8
+const echo_level = 0.3
+
+// Tones go into the `bus`, and from there through the `room` to the output.
+pub type Synth { context: BaseAudioContext, room: GainNode, bus: GainNode }
+
+pub fn Synth.new(context: BaseAudioContext) -> Synth {
+  // Six twins on one note add up to more than a speaker can take.
+  limiter = DynamicsCompressorNode(context, threshold: -9, knee: 6, ratio: 20, attack: 0.001)
+  limiter.connect(context.destination)
+
+  space = GainNode(context)
+  echo = ConvolverNode(context, buffer: fading_noise(context))
+  echo_volume = GainNode(context, gain: echo_level)
+  space.connect(limiter)
+  space.connect(echo)
+  echo.connect(echo_volume)
+  echo_volume.connect(limiter)
+
+  bus = GainNode(context)
+  bus.connect(space)
+  Synth { context, room: space, bus }
+}
+
+fn fading_noise(context: BaseAudioContext) -> AudioBuffer {
+  length = (echo_seconds * context.sample_rate).to_int_clamped(1)
+  buffer = AudioBuffer(length: length, number_of_channels: 2, sample_rate: context.sample_rate)
+  var rng = random.new(1)
+  for channel in 0..2 {
+    samples = List.filled_by(length, i => {
+      F32((2.0 * rng.float() - 1.0) * (-fades_to_silence * F64(i) / F64(length)).exp())
+    })
+
+    buffer.copy_to_channel(Float32Array(samples), channel)
+  }
+
+  buffer
+}
+
+// `time` is on the context's clock.
+pub fn Synth.play(self, tone: Tone, time: Micros) {
+  voice = timbre.of(tone.instrument)
+  (level, ring) = if tone.is_marked {
+    (marked_note_level, marked_note_ring)
+  } else {
+    (note_level, 1.0)
+  }
+
+  start = seconds(time)
+  let_go = seconds(time + tone.length)
+
+  envelope = GainNode(@context, gain: 0)
+  envelope.gain.set_value_at_time(0, start)
+  envelope.gain.linear_ramp_to_value_at_time(level, start + voice.attack)
+  envelope.gain.set_target_at_time(0, let_go, voice.release * ring)
+  panner = StereoPannerNode(@context, pan: 0.8 * tone.side)
+  envelope.connect(panner)
+  panner.connect(@bus)
+
+  for partial in voice.partials {
+    wave = OscillatorNode(@context, frequency: timbre.frequency(tone.pitch) * partial.ratio)
+    volume = GainNode(@context, gain: partial.level)
+    volume.gain.set_target_at_time(0, start, partial.fade * ring)
+    wave.connect(volume)
+    volume.connect(envelope)
+    wave.start(start)
+    wave.stop(let_go + voice.release * ring * fades_to_silence)
+  }
+}
+
+// Silences every tone so far, including those that haven't begun, by abandoning their bus.
+pub fn Synth.hush(edit self) {
+  @bus.gain.set_target_at_time(0, @context.current_time, 0.008)
+  @bus = GainNode(@context)
+  @bus.connect(@room)
+}
