@@ -23,7 +23,7 @@ pub fn of_twin(piece: Piece, score: Score, index: Int, stretch: Stretch) -> List
   part = score.parts[index]
   notes_between(part.steps, stretch.from, stretch.until).map(step => {
     degree = step.note else panic("the rests were left out")
-    spot = twin.walk.spot_at(F64(step.index) / F64(part.steps.size))
+    spot = twin.walk.footprint(step.index, part.steps.size)
     Tone {
       twin: twin.name,
       instrument: twin.instrument,

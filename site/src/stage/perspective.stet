@@ -1,6 +1,7 @@
 // Where the room's floor and walls fall in the picture.
-import ../rules/room { Spot, floor_width }
+import ../rules/room { Spot, floor_width, life_size }
 import ../rules/vector { Vector }
+import ../svg
 
 pub const width = 1000.0
 pub const height = 560.0
@@ -35,6 +36,11 @@ pub fn floor_point(across: F64, forward: F64) -> Vector {
 
 pub fn project(spot: Spot) -> Vector {
   floor_point(F64(spot.x) / F64(floor_width), F64(spot.y) / F64(floor_width))
+}
+
+// A `transform` that puts a life-size shape on this spot, at the size that it has there.
+pub fn standing_at(spot: Spot) -> Text {
+  svg.place(project(spot), scale: F64(spot.size()) / F64(life_size))
 }
 
 // The spot that's drawn at this point, or one on the floor's edge if the point is off the floor.

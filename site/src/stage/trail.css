@@ -1,0 +1,10 @@
+polyline, path {
+  fill: none;
+  stroke: var(--twin);
+  stroke-width: 2;
+  stroke-linecap: round;
+  stroke-linejoin: round;
+}
+
+ellipse { fill: var(--twin) }
+.star { fill: var(--gold); stroke: var(--twin); stroke-width: 1.5; stroke-linejoin: round }

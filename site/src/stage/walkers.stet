@@ -1,0 +1,74 @@
+// Everything in the room that moves with the music.
+import ../player
+import ../rules/room { Spot, second }
+import ../rules/score { Part }
+import ../rules/twin { Name, Twin }
+import ../studio
+import ./figure { Figure }
+import ./perspective { project, standing_at }
+import ./pose { Pose, afterglow }
+
+const ripple_lasts = 7 * second / 10
+const spotlight_lasts = 2 * second
+
+data Walker { key name: Name, spot: Spot, pose: Pose }
+
+live walkers = List.filled_by(studio.piece.twins.size, i => {
+  twin = studio.piece.twins[i]
+  now = pose.at(studio.score.parts[i], player.position)
+  Walker { name: twin.name, spot: twin.walk.spot_at(now.progress), pose: now }
+})
+
+// Until the piece begins, nobody is dimmed for being silent.
+live has_begun = player.is_playing or player.position > 0
+
+pub live meeting_glow = if @has_begun {
+  afterglow(player.position - studio.score.meeting, spotlight_lasts)
+} else {
+  0.0
+}
+
+pub view Walkers() {
+  for i, twin in studio.piece.twins {
+    if @has_begun { <Ripples twin={twin} part={studio.score.parts[i]}/> }
+  }
+  if @meeting_glow > 0.0 { <Spotlights/> }
+  for walker in @walkers.sorted_by(walker => project(walker.spot).y) {
+    <g
+      class="walker twin-{walker.name.name}"
+      class.silent={@has_begun and walker.pose.presence != :walking}
+      transform={standing_at(walker.spot)}
+    >
+      <Figure stride={walker.pose.stride} song={if @has_begun { walker.pose.song } else { 0.0 }}/>
+    </g>
+  }
+}
+
+// A ring spreads from each footprint as its note is played.
+view Ripples(twin: Twin, part: Part) {
+  for step in part.steps key step.index {
+    glow = afterglow(player.position - step.start, ripple_lasts)
+    if step.note is none or glow == 0.0 { continue }
+    radius = 62.0 - 48.0 * glow * glow
+    <ellipse
+      class="ripple twin-{twin.name.name}"
+      rx={radius}
+      ry={radius / 3.0}
+      opacity={glow}
+      transform={standing_at(twin.walk.footprint(step.index, part.steps.size))}
+    />
+  }
+}
+
+view Spotlights() {
+  <linearGradient id="beam" x1="0" y1="0" x2="0" y2="1">
+    <stop offset="0" stop-color="#fff3c9" stop-opacity="0"/>
+    <stop offset="1" stop-color="#ffd76a" stop-opacity="0.6"/>
+  </linearGradient>
+  for walker in @walkers {
+    <g class="spotlight" opacity={@meeting_glow} transform={standing_at(walker.spot)}>
+      <path fill="url(#beam)" d="M-12 -300H12L54 0A54 17 0 0 1 -54 0Z"/>
+      <ellipse rx="54" ry="17"/>
+    </g>
+  }
+}

@@ -1,0 +1,24 @@
+import test_tabs { css }
+import ../helpers { FakeSpeaker, Reel, Tape, listen, open_trio }
+import ../sound/speaker { Speaker }
+
+with test_tabs, Tape = Reel {}, Speaker = FakeSpeaker {}
+
+test "each twin is drawn where it stands, at the size that the room gives it" {
+  tab = open_trio()
+  expect tab.attribute(css(".walker.twin-ada"), "transform") == "translate(205 232) scale(0.4)"
+  expect tab.attribute(css(".walker.twin-bob"), "transform") == "translate(493.8 388) scale(1)"
+  expect tab.attribute(css(".walker.twin-eve"), "transform") == "translate(935 528) scale(2.5)"
+}
+
+test "twins are dim until they enter, and are all lit as they meet" {
+  tab = open_trio()
+  expect tab.count(css(".walker.silent")) == 0
+  tab.click("Play")
+  listen(1800ms)
+  expect tab.count(css(".walker.silent")) == 1 and tab.count(css(".twin-ada.silent")) == 1
+  listen(650ms)
+  expect tab.count(css(".spotlight")) == 0
+  listen(250ms)
+  expect tab.count(css(".spotlight")) == 3 and tab.count(css(".walker.silent")) == 0
+}
