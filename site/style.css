@@ -28,3 +28,18 @@ h1 { margin: 0; font-size: 26px; font-weight: 400; white-space: nowrap }
 h1 em { display: inline-block; color: var(--gold); rotate: -6deg }
 
 main { display: grid; grid-template-columns: minmax(0, 7fr) minmax(0, 5fr); gap: 12px }
+
+.panel {
+  display: flex;
+  flex-direction: column;
+  gap: 8px;
+  padding: 10px 14px 12px;
+  border: 1px solid var(--rule);
+  border-radius: 12px;
+  background: var(--panel);
+}
+
+.panel > header { display: flex; align-items: center; gap: 4px 12px; min-height: 28px }
+.panel > header p { flex: 1; margin: 0; color: var(--muted-foreground); font-size: 13px; line-height: 1.3 }
+.panel h2 { margin: 0; font-size: 19px; font-weight: 400; white-space: nowrap }
+.panel select { width: auto; min-height: 28px; padding-block: 2px; font-size: 13px }

@@ -1,5 +1,6 @@
 import widgets/toasts
 import widgets/tooltips
+import ./cast/cast { Cast }
 import ./sound/speaker { BrowserSpeaker, Speaker }
 import ./stage/stage { Stage }
 import ./transport { Transport }
@@ -14,6 +15,7 @@ view Page() {
     </header>
     <main>
       <Stage/>
+      <Cast/>
     </main>
     <toasts.ToastList/>
     <tooltips.Tooltips/>

@@ -1,6 +1,6 @@
 // What the page tests share: a speaker that remembers, and a tab on the trio from the fixtures.
 import json
-import test_tabs { BrowserTab, open_blank_tab, wait }
+import test_tabs { BrowserTab, css, open_blank_tab, wait }
 import ./rules/fixtures { trio }
 import ./rules/room { Micros }
 import ./rules/tones { Tone }
@@ -52,3 +52,7 @@ pub fn open_trio() -> BrowserTab {
   tab.set_frame_rate(20)
   tab
 }
+
+pub fn entrances(tab: BrowserTab) -> List<Text> { tab.texts(css(".member .entrance b")) }
+
+pub fn tempos(tab: BrowserTab) -> List<Text> { tab.texts(css(".member .tempos")) }

@@ -47,6 +47,15 @@ pub fn seek(time: Micros) {
   @position = time.clamp(0, studio.score.length())
 }
 
+live timetable = studio.score.parts.map(part => part.steps.map(step => step.start))
+
+// Going on from the same moment under a new timetable would make twins skip or repeat notes.
+task rewind_when_retimed {
+  restart on @timetable
+
+  seek(0)
+}
+
 task feed_speaker {
   run while @is_playing
 

@@ -26,6 +26,8 @@ pub type Pace = Int where slowest_pace <= it <= quickest_pace
 pub data Spot { x: Coordinate, y: Coordinate }
 pub Spot is Json
 
+pub const middle = Spot { x: floor_width / 2, y: floor_width / 2 }
+
 // A point that's beyond the floor gives the spot by the nearest wall.
 pub fn Spot.nearest(point: Vector) -> Spot {
   Spot {
@@ -68,3 +70,5 @@ pub fn tempo(step_time: Micros) -> Int {
 pub fn seconds(time: Micros) -> F64 { F64(time) / F64(second) }
 
 pub fn micros(time: F64) -> Micros { (time * F64(second)).round().to_int_clamped() }
+
+pub fn in_seconds(time: Micros) -> Text { "{seconds(time).to_fixed(2)} s" }

@@ -1,5 +1,4 @@
 const tiny_corner = Spot { x: 0, y: 0 }
-const middle = Spot { x: 500, y: 500 }
 const huge_corner = Spot { x: 1000, y: 1000 }
 
 test "one corner is tiny and quick, and the other is huge and slow" {

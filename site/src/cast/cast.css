@@ -1,0 +1,28 @@
+ul { display: grid; flex: 1; grid-auto-rows: minmax(34px, 52px); margin: 0; padding: 0; list-style: none }
+li { display: grid; margin: 0 }
+
+.member {
+  display: grid;
+  grid-template-columns: 3em minmax(0, 1fr) 6.4em 7.9em;
+  align-items: center;
+  gap: 6px;
+  width: 100%;
+  padding: 0 10px;
+  border-radius: 8px;
+  white-space: nowrap;
+}
+
+.member:hover { background: #ffffff0a }
+.member[aria-pressed="true"] {
+  background: color-mix(in srgb, var(--twin) 13%, transparent);
+  box-shadow: inset 0 0 0 1px color-mix(in srgb, var(--twin) 55%, transparent);
+}
+
+strong { color: var(--twin); font-size: 15px }
+span { color: var(--muted-foreground); font-size: 13px; font-variant-numeric: tabular-nums; text-align: right }
+b { color: var(--foreground) }
+
+svg { width: 100%; height: 32px; overflow: visible }
+line { stroke: #ffffff26; stroke-dasharray: 2 4 }
+polyline { fill: none; stroke: var(--twin); stroke-width: 2.2; stroke-linejoin: round }
+polygon { fill: var(--gold) }

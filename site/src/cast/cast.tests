@@ -1,0 +1,79 @@
+import test_tabs { BrowserTab, css }
+import ../helpers {
+  FakeSpeaker, Reel, Tape, entrances, heard_from, listen, open_trio, pitches, tempos,
+}
+import ../sound/speaker { Speaker }
+
+with test_tabs, Tape = Reel {}, Speaker = FakeSpeaker {}
+
+fn curve(tab: BrowserTab, name: Str) -> Text {
+  tab.attribute(css(".member.twin-{name} polyline"), "points") else panic("no curve")
+}
+
+test "each twin's row gives its tempo, its curve and its entrance" {
+  tab = open_trio()
+  expect tab.texts(css(".member strong")) == ["Ada", "Bob", "Eve"]
+  expect tempos(tab) == ["300 bpm", "120 bpm", "48 bpm"]
+  expect entrances(tab) == ["2.10 s", "1.50 s", "0.00 s"]
+
+  // Ada and Eve are 1.32 doublings either side of the pace, which is 14.5 either side of 18.
+  expect curve(tab, "ada").starts_with("0,3.5 28.6,3.5 ")
+  expect curve(tab, "eve").ends_with(" 171.4,32.5 200,32.5")
+  expect tab.attribute(css(".member.twin-bob polygon"), "transform")
+    == "translate(114.3 18) scale(0.6)"
+}
+
+test "changing one walk moves the entrances, and leaves the other curves alone" {
+  tab = open_trio()
+  before = [curve(tab, "ada"), curve(tab, "bob")]
+  tab.click(css(".member.twin-eve"))
+  tab.click("Stand still")
+  expect entrances(tab) == ["0.60 s", "0.00 s", "0.00 s"]
+  for label in [
+    "Speed up", "Slow down", "Sway", "Spiral", "Quicker", "Slower", "Wander", "Reverse",
+  ] {
+    last_curve = curve(tab, "eve")
+    tab.click(label)
+    expect curve(tab, "eve") != last_curve
+    expect [curve(tab, "ada"), curve(tab, "bob")] == before
+  }
+}
+
+test "Quicker and Slower go the way that they say" {
+  tab = open_trio()
+  tab.click(css(".member.twin-bob"))
+  (label, expected) = each(("Quicker", "132 bpm"), ("Slower", "109 bpm"))
+  tab.click(label)
+  expect tempos(tab)[1] == expected
+}
+
+test "there are from two to six twins, and a new one is chosen" {
+  tab = open_trio()
+  for _ in 0..3 { tab.click("Add a twin") }
+  expect tab.is_disabled("Add a twin")
+  for name in ["Viv", "Ada", "Bob", "Eve"] { tab.click("Remove {name}") }
+  expect tab.texts(css(".member strong")) == ["Otto", "Pip"]
+  expect tab.is_disabled("Remove Otto")
+}
+
+test "a new voice is heard without beginning the pass again" {
+  tab = open_trio()
+  tab.click("Play")
+  listen(1s)
+  tab.type("Instrument", "Flute")
+  tab.type("Octave", "Low")
+  listen(4s)
+  expect pitches(:ada) == [48, 50, 52, 55, 57] and pitches(:eve) == pitches(:ada)
+  expect heard_from(:ada).all(it => it.tone.instrument == :flute)
+}
+
+test "a new walk begins a new pass, so that no twin jumps into the middle of the melody" {
+  tab = open_trio()
+  tab.click("Play")
+  listen(1s)
+  tab.click(css(".member.twin-eve"))
+  tab.click("Stand still")
+  listen(3s)
+  expect pitches(:eve) == [48, 50, 48, 50, 52, 55, 57]
+  expect pitches(:bob) == [60, 62, 64, 67, 69]
+}

@@ -1,0 +1,16 @@
+.controls {
+  display: grid;
+  grid-template-columns: 5.8em minmax(0, 1fr);
+  align-items: center;
+  gap: 6px;
+  padding-top: 10px;
+  border-top: 1px solid var(--rule);
+}
+
+h3 { margin: 0; color: var(--twin); font: 600 13px var(--font-sans); white-space: nowrap }
+.row { --gap: 4px; grid-column: -2 }
+button { padding-inline: 8px }
+
+@media (max-width: 520px) {
+  .controls { grid-template-columns: minmax(0, 1fr) }
+}

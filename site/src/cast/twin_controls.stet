@@ -1,0 +1,70 @@
+// The chosen twin's sound, and the ways to change its walk without drawing.
+import icons { Icon }
+import random
+import ../rules/routes { Route }
+import ../rules/twin { Instrument, Register }
+import ../rules/walk { Walk }
+import ../studio
+
+// How far Quicker and Slower move a walk, which changes its tempo by about a tenth.
+const nudge = 55.0
+
+pub view TwinControls() {
+  twin = studio.chosen_twin
+
+  <div class="controls twin-{twin.name.name}" role="group" aria-label={twin.name.label}>
+    <h3>"{twin.name.label}’s voice"</h3>
+    <div class="row">
+      <select
+        aria-label="Instrument"
+        value={twin.instrument}
+        on.change={studio.change(piece => piece.set_instrument(studio.chosen, value))}
+      >
+        for instrument in Instrument.all {
+          <option value={instrument.name}>{instrument.label}</option>
+        }
+      </select>
+      <select
+        aria-label="Octave"
+        value={twin.register}
+        on.change={studio.change(piece => piece.set_register(studio.chosen, value))}
+      >
+        for register in Register.all { <option value={register.name}>{register.label}</option> }
+      </select>
+      <button
+        class="ghost small end"
+        disabled={not studio.piece.can_remove_twin()}
+        on.click={studio.change(piece => piece.remove_twin(studio.chosen))}
+      >
+        "Remove {twin.name.label}"
+      </button>
+    </div>
+    <h3>"{twin.name.label}’s walk"</h3>
+    <div class="row">
+      for route in Route.all {
+        <button class="small" on.click={set_walk(route.walk(twin.name))}>{route.label}</button>
+      }
+    </div>
+    <div class="row">
+      <button class="ghost small" on.click={set_walk(twin.walk.shifted(-nudge))}>
+        <Icon name={icons.rabbit}/>"Quicker"
+      </button>
+      <button class="ghost small" on.click={set_walk(twin.walk.shifted(nudge))}>
+        <Icon name={icons.turtle}/>"Slower"
+      </button>
+      <button class="ghost small" on.click={set_walk(twin.walk.reversed())}>
+        <Icon name={icons.arrow_left_right}/>"Reverse"
+      </button>
+      <button class="ghost small" on.click={set_walk(random_walk())}>
+        <Icon name={icons.dices}/>"Wander"
+      </button>
+    </div>
+  </div>
+}
+
+fn set_walk(walk: Walk) { studio.change(piece => piece.redraw(studio.chosen, walk)) }
+
+pub fn random_walk() -> Walk {
+  var rng = random.new(Random.below(1 << 30))
+  routes.wander(edit rng)
+}
