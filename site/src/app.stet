@@ -3,12 +3,13 @@ import widgets/tooltips
 import ./cast/cast { Cast }
 import ./sound/speaker { BrowserSpeaker, Speaker }
 import ./stage/stage { Stage }
+import ./studio
 import ./transport { Transport }
 
 with Speaker = BrowserSpeaker {}
 
 view Page() {
-  <div class="page dark">
+  <div class="page dark" on.keydown.escape={studio.cancel_drag()}>
     <header>
       <h1>"Twins in a " <em>"Slanted"</em> " Room"</h1>
       <Transport/>

@@ -38,7 +38,12 @@ pub FakeSpeaker is Speaker {
 
 // The fake speaker's clock moves only at the end of a wait, so a long one would be a stall.
 pub fn listen(time: Duration) {
-  for _ in 0..time / 50ms { wait(50ms) }
+  var left = time
+  while left > 0s {
+    slice = if left > 200ms { 200ms } else { min(left, 50ms) }
+    wait(slice)
+    left -= slice
+  }
 }
 
 pub fn heard_from(name: Name) -> List<Sounding> { Tape.heard().filter(it => it.tone.twin == name) }

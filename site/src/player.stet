@@ -1,8 +1,9 @@
 // Plays the piece, one pass after another. The speaker's clock leads, and the picture follows it.
 import widgets/toasts
+import ./rules/melody { Degree }
 import ./rules/pass { Pass }
 import ./rules/room { Micros, second }
-import ./rules/tones
+import ./rules/tones { Tone }
 import ./sound/speaker { Speaker }
 import ./studio
 
@@ -15,6 +16,7 @@ pub var position: Micros = 0
 
 // This is none between passes, and the next one then begins at `position`.
 var current_pass: Pass? = none
+var last_audition: Micros? = none
 
 pub fn play() {
   if not Speaker.wake() {
@@ -47,6 +49,23 @@ pub fn seek(time: Micros) {
   @position = time.clamp(0, studio.score.length())
 }
 
+// Sounds one note now, in the chosen twin's voice.
+pub fn audition(degree: Degree, length: Micros) {
+  if not Speaker.wake() { return }
+
+  // Until the browser allows sound its clock stands still, and notes would pile up on one instant.
+  now = Speaker.now()
+  if @last_audition == now { return }
+  @last_audition = now
+
+  twin = studio.chosen_twin
+  pitch = studio.piece.scale.pitch(degree) + twin.register.semitones
+  Speaker.play(
+    Tone { twin: twin.name, instrument: twin.instrument, pitch, length },
+    now + second / 50,
+  )
+}
+
 live timetable = studio.score.parts.map(part => part.steps.map(step => step.start))
 
 // Going on from the same moment under a new timetable would make twins skip or repeat notes.
@@ -57,7 +76,7 @@ task rewind_when_retimed {
 }
 
 task feed_speaker {
-  run while @is_playing
+  run while @is_playing and not studio.is_drawing_walk
 
   loop {
     deal_tones()

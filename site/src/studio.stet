@@ -5,20 +5,58 @@ import ./rules/piece { Piece }
 import ./rules/score { Score }
 import ./rules/twin { Name }
 
-live saved = storage.slot("piece", Example.eye_to_eye.piece())
+pub type Surface = floor | melody
+
+// A drag works on a draft, which the whole page shows, and which is kept only when the drag ends.
+data Drag { surface: Surface, pointer: Int, draft: Piece }
+
+live saved = storage.slot("piece", Example.eye_to_eye.piece(), on.outside_change: cancel_drag())
+var drag: Drag? = none
 var chosen_name = Name.ada
 
-pub live piece = @saved.value
+pub live piece = @drag?.draft else @saved.value
 pub live score = Score(@piece)
+pub live is_drawing_walk = @drag?.surface == :floor and @piece != @saved.value
 
 // The index of the twin that's being edited. If that one leaves, the first takes its place.
 pub live chosen = @piece.twins.find_where(twin => twin.name == @chosen_name) else 0
 pub live chosen_twin = @piece.twins[@chosen]
 
-pub fn choose(name: Name) { @chosen_name = name }
+pub fn choose(name: Name) {
+  cancel_drag()
+  @chosen_name = name
+}
+
+pub fn keep(take changed: Piece) {
+  cancel_drag()
+  if changed != @saved.value { @saved.set(changed) }
+}
 
 pub fn change(make_change: fn(edit Piece)) {
-  var changed = copy @saved.value
+  var changed = @saved.value
   make_change(edit changed)
-  @saved.set(changed)
+  keep(changed)
 }
+
+// This is false for a right click, and for a second finger while the first is dragging.
+pub fn may_drag(event: PointerEvent) -> Bool {
+  event.button == 0 and (@drag?.pointer else event.id) == event.id
+}
+
+pub fn begin_drag(surface: Surface, event: PointerEvent) {
+  @drag = Drag { surface, pointer: event.id, draft: @saved.value }
+}
+
+pub fn is_dragging(surface: Surface, event: PointerEvent) -> Bool {
+  @drag is some(drag) and drag.surface == surface and drag.pointer == event.id
+}
+
+pub fn change_draft(make_change: fn(edit Piece)) {
+  if edit @drag is some(drag) { make_change(edit drag.draft) }
+}
+
+pub fn finish_drag() {
+  if @drag is some(drag) { keep(drag.draft) }
+}
+
+pub fn cancel_drag() { @drag = none }

@@ -8,11 +8,11 @@ pub data Tone {
   twin: Name,
   instrument: Instrument,
   pitch: Int,
-  start: Micros,
+  start: Micros = 0,
   length: Micros,
-  is_marked: Bool,
+  is_marked: Bool = false,
   // This runs from -1 at the left wall to 1 at the right.
-  side: F64,
+  side: F64 = 0.0,
 }
 
 // A stretch of time, which includes `from` but not `until`.

@@ -1,2 +1,11 @@
-.stage { position: relative }
-svg { display: block; width: 100%; user-select: none }
+.stage { position: relative; align-self: center; container-type: inline-size }
+svg { display: block; width: 100%; overflow: visible; cursor: crosshair; touch-action: none; user-select: none }
+
+p { margin: 0; color: var(--muted-foreground); line-height: 1.45 }
+p span { color: var(--gold) }
+p b { color: var(--twin) }
+
+/* A large room has space for the words above its low corner. */
+@container (min-width: 660px) {
+  p { position: absolute; top: 2px; pointer-events: none }
+}

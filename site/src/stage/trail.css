@@ -8,3 +8,6 @@ polyline, path {
 
 ellipse { fill: var(--twin) }
 .star { fill: var(--gold); stroke: var(--twin); stroke-width: 1.5; stroke-linejoin: round }
+
+.trail:not(.chosen) :not(.star) { opacity: 0.55 }
+.chosen polyline { stroke-width: 3.5 }

@@ -5,8 +5,8 @@ import ../svg
 import ./perspective { project, standing_at }
 
 // A walk, with a footprint where each note is played and a star at the marked one.
-pub view Trail(twin: Twin, melody: Melody) {
-  <g class="trail twin-{twin.name.name}">
+pub view Trail(twin: Twin, melody: Melody, is_chosen: Bool) {
+  <g class="trail twin-{twin.name.name}" class.chosen={is_chosen}>
     <polyline points={svg.points(twin.walk.spots.map(project))}/>
     <Arrowhead walk={twin.walk}/>
     for step, note in melody.steps key step {

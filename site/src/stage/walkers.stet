@@ -4,6 +4,7 @@ import ../rules/room { Spot, second }
 import ../rules/score { Part }
 import ../rules/twin { Name, Twin }
 import ../studio
+import ./drawing
 import ./figure { Figure }
 import ./perspective { project, standing_at }
 import ./pose { Pose, afterglow }
@@ -13,11 +14,22 @@ const spotlight_lasts = 2 * second
 
 data Walker { key name: Name, spot: Spot, pose: Pose }
 
-live walkers = List.filled_by(studio.piece.twins.size, i => {
+live walkers = List.filled_by(studio.piece.twins.size, i => walker_now(i))
+
+fn walker_now(i: Int) -> Walker {
   twin = studio.piece.twins[i]
+  if i == studio.chosen and drawing.tip is some(spot) {
+    stride = (F64(spot.x + spot.y / 3) / 15.0).sin()
+    return Walker {
+      name: twin.name,
+      spot,
+      pose: Pose { presence: :walking, progress: 1.0, stride },
+    }
+  }
+
   now = pose.at(studio.score.parts[i], player.position)
   Walker { name: twin.name, spot: twin.walk.spot_at(now.progress), pose: now }
-})
+}
 
 // Until the piece begins, nobody is dimmed for being silent.
 live has_begun = player.is_playing or player.position > 0
@@ -38,6 +50,7 @@ pub view Walkers() {
       class="walker twin-{walker.name.name}"
       class.silent={@has_begun and walker.pose.presence != :walking}
       transform={standing_at(walker.spot)}
+      on.pointerdown={drawing.grab(walker.name, walker.spot)}
     >
       <Figure stride={walker.pose.stride} song={if @has_begun { walker.pose.song } else { 0.0 }}/>
     </g>

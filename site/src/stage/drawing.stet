@@ -1,0 +1,66 @@
+// Drawing a walk, either on the bare floor or by leading a twin around.
+import ../player
+import ../rules/room { Spot }
+import ../rules/twin { Name }
+import ../rules/vector { Vector }
+import ../studio
+import ./perspective { project, spot_under }
+import ./stroke { Stroke }
+
+// A press that moves fewer pixels than this is a click, and mustn't wipe out a walk.
+const click_slack = 6.0
+
+// `pressed_at` is in the screen's pixels. `grip` leads from the pointer to the feet of the twin
+// that it holds, in the picture's units.
+data Pen { pressed_at: Vector, grip: Vector, stroke: Stroke, has_moved: Bool = false }
+
+var pen: Pen? = none
+
+// A press on a twin is noted here, on its way up to the room's own handler.
+var grabbed: (Name, Spot)? = none
+
+pub live tip: Spot? = if studio.is_drawing_walk { @pen?.stroke.tip } else { none }
+
+pub fn grab(name: Name, feet: Spot) { @grabbed = (name, feet) }
+
+pub fn press(event: PointerEvent) {
+  held = @grabbed.take()
+  if not studio.may_drag(event) { return }
+  point = in_picture(event)
+  (name, start) = held else (studio.chosen_twin.name, spot_under(point))
+  grip = if held is none { Vector(0.0, 0.0) } else { project(start) - point }
+  studio.choose(name)
+  studio.begin_drag(:floor, event)
+  @pen = Pen { pressed_at: Vector(event.x, event.y), grip, stroke: Stroke(start) }
+}
+
+pub fn move(event: PointerEvent) {
+  if not studio.is_dragging(:floor, event) { return }
+  var moved = @pen else return
+  if not moved.has_moved and moved.pressed_at.distance_to(Vector(event.x, event.y)) < click_slack {
+    return
+  }
+
+  moved.has_moved = true
+  moved.stroke.extend(spot_under(in_picture(event) + moved.grip))
+  index = studio.chosen
+  studio.change_draft(piece => piece.redraw(index, moved.stroke.walk()))
+  @pen = moved
+}
+
+fn in_picture(event: PointerEvent) -> Vector {
+  Vector(event.x, event.y) * (perspective.width / event.width)
+}
+
+// The twin sings as it's led, at the tempo of wherever it is, so that a walk can be drawn by ear.
+task sing_along {
+  run while studio.is_drawing_walk
+
+  var step = 0
+  while @tip is some(spot) {
+    length = spot.step_time(studio.piece.pace)
+    if studio.piece.melody.note_at(step) is some(degree) { player.audition(degree, length) }
+    step = (step + 1) % studio.piece.melody.steps.size
+    await sleep(length * 1us)
+  }
+}

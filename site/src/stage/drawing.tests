@@ -1,0 +1,99 @@
+import test_tabs { BrowserTab, css }
+import ../helpers { FakeSpeaker, Reel, Tape, entrances, listen, open_trio, pitches, tempos }
+import ../sound/speaker { Speaker }
+
+with test_tabs, Tape = Reel {}, Speaker = FakeSpeaker {}
+
+const untouched: List<Text> = ["300 bpm", "120 bpm", "48 bpm"]
+
+fn picture() -> Text { css("#room") }
+
+// Drags from the front corner to the back one, where the tempo is the room's own, and holds on.
+fn drag_across(tab: BrowserTab) {
+  tab.point_at(picture(), 30.0, 500.0)
+  tab.pointer_down()
+  tab.point_at(picture(), 820.0, 280.0)
+}
+
+test "the entrances follow a walk as it's drawn, and it's kept when it's let go" {
+  tab = open_trio()
+  drag_across(tab)
+  expect entrances(tab) == ["1.50 s", "1.50 s", "0.00 s"]
+  expect tab.attribute(css(".walker.twin-ada"), "transform") == "translate(790 300) scale(1)"
+  tab.pointer_up()
+  tab.point_at(picture(), 400.0, 300.0)
+  expect tab.attribute(css(".walker.twin-ada"), "transform") == "translate(45 492) scale(1)"
+  tab.reload()
+  expect tempos(tab) == ["120 bpm", "120 bpm", "48 bpm"]
+  expect tab.count(css(".trail.twin-ada ellipse")) == 5
+  expect tab.attribute(css(".trail.twin-ada .star"), "transform")
+    == "translate(493.8 388) scale(1) scale(1.5)"
+}
+
+test "a twin who's led by the head sets off from where its feet are" {
+  tab = open_trio()
+  tab.point_at(picture(), 494.0, 295.0)
+  tab.pointer_down()
+  tab.point_at(picture(), 1100.0, 600.0)
+  tab.pointer_up()
+  expect tempos(tab) == ["300 bpm", "51–114 bpm", "48 bpm"]
+}
+
+test "a twin is still held after it has passed behind another" {
+  tab = open_trio()
+  tab.finger_down(picture(), 935.0, 400.0)
+  tab.finger_move(picture(), 400.0, 180.0)
+  tab.finger_move(picture(), 1200.0, 600.0)
+  tab.finger_up()
+  drawn = tempos(tab)
+  tab.reload()
+  expect drawn != untouched and tempos(tab) == drawn
+}
+
+test "a click chooses a twin, and never wipes out a walk" {
+  tab = open_trio()
+  for (x, y) in [(494.0, 340.0), (300.0, 450.0)] {
+    tab.point_at(picture(), x, y)
+    tab.pointer_down()
+    tab.point_at(picture(), x + 2.0, y + 2.0)
+    tab.pointer_up()
+  }
+
+  expect tab.is_visible("Remove Bob")
+  expect tempos(tab) == untouched
+}
+
+test "Escape gives up a walk that's half drawn" {
+  tab = open_trio()
+  drag_across(tab)
+  tab.press("escape")
+  tab.point_at(picture(), 500.0, 400.0)
+  tab.pointer_up()
+  expect tempos(tab) == untouched
+}
+
+test "a second finger is ignored, and an interrupted touch changes nothing" {
+  tab = open_trio()
+  tab.finger_down(picture(), 30.0, 500.0)
+  tab.finger_move(picture(), 600.0, 450.0)
+  drawn = tempos(tab)
+  tab.finger_down(picture(), 935.0, 400.0, finger: 2)
+  tab.finger_move(picture(), 300.0, 300.0, finger: 2)
+  tab.finger_up(finger: 2)
+  expect drawn != untouched and tempos(tab) == drawn
+  tab.cancel_touch()
+  expect tempos(tab) == untouched
+}
+
+test "a twin sings alone while it's led, and then the piece begins again" {
+  set_time_limit(120s)
+  tab = open_trio()
+  tab.click("Play")
+  listen(200ms)
+  drag_across(tab)
+  listen(1900ms)
+  expect pitches(:ada) == [72, 74, 76, 79, 81] and pitches(:eve) == [48]
+  tab.pointer_up()
+  listen(5s)
+  expect pitches(:eve) == [48, 48, 50, 52, 55, 57]
+}
