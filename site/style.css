@@ -27,7 +27,14 @@ html, body, .page { background: var(--night) }
 h1 { margin: 0; font-size: 26px; font-weight: 400; white-space: nowrap }
 h1 em { display: inline-block; color: var(--gold); rotate: -6deg }
 
-main { display: grid; grid-template-columns: minmax(0, 7fr) minmax(0, 5fr); gap: 12px }
+main { display: grid; grid-template-columns: minmax(0, 1fr); gap: 12px }
+
+@media (min-width: 1000px) {
+  main { grid-template-columns: repeat(12, minmax(0, 1fr)) }
+  main > section { grid-column: span 6 }
+  main > .stage { grid-column: span 7 }
+  main > .cast { grid-column: span 5 }
+}
 
 .panel {
   display: flex;

@@ -1,6 +1,7 @@
 import widgets/toasts
 import widgets/tooltips
 import ./cast/cast { Cast }
+import ./roll/roll { Roll }
 import ./sound/speaker { BrowserSpeaker, Speaker }
 import ./stage/stage { Stage }
 import ./studio
@@ -17,6 +18,7 @@ view Page() {
     <main>
       <Stage/>
       <Cast/>
+      <Roll/>
     </main>
     <toasts.ToastList/>
     <tooltips.Tooltips/>

@@ -1,0 +1,81 @@
+import test_tabs { BrowserTab, css }
+import ../helpers { FakeSpeaker, Reel, Tape, entrances, listen, open_trio, pitches }
+import ../sound/speaker { Speaker }
+
+with test_tabs, Tape = Reel {}, Speaker = FakeSpeaker {}
+
+const untouched = "1: C4, 2: D4, 4: E4, 5: G4, 7: A4"
+
+fn notes(tab: BrowserTab) -> Text { tab.texts(css(".note")).join(", ") }
+
+// Steps count from 1, and degrees from 0 at the bottom.
+fn point_at_cell(tab: BrowserTab, step: Int, degree: Int) {
+  grid = tab.bounding_box(css("#grid"))
+  tab.point_at(
+    css("#grid"),
+    grid.width * (F64(step) - 0.5) / 8.0,
+    grid.height * (11.5 - F64(degree)) / 12.0,
+  )
+}
+
+fn drag(tab: BrowserTab, cells: [(Int, Int)]) {
+  for i, (step, degree) in cells {
+    point_at_cell(tab, step, degree)
+    if i == 0 { tab.pointer_down() }
+  }
+
+  tab.pointer_up()
+}
+
+test "a click writes a note under the pointer and sounds it, and another erases it" {
+  tab = open_trio()
+  drag(tab, [(3, 10)])
+  listen(100ms)
+  expect notes(tab) == "1: C4, 2: D4, 3: C5, 4: E4, 5: G4, 7: A4" and pitches(:ada) == [84]
+  (grid, note) = (tab.bounding_box(css("#grid")), tab.bounding_boxes(css(".note"))[2])
+  expect note.x.is_near(grid.x + grid.width / 4.0, 2.0)
+    and note.y.is_near(grid.y + grid.height / 12.0, 2.0)
+  drag(tab, [(3, 10)])
+  expect notes(tab) == untouched
+}
+
+test "a sweep writes a run of notes, and the marked note can be moved but not erased" {
+  tab = open_trio()
+  drag(tab, [(1, 3), (4, 9)])
+  drag(tab, [(5, 7), (5, 0)])
+  drag(tab, [(5, 0)])
+  expect notes(tab) == "1: C4, 2: E4, 3: G4, 4: B4, 5: G3, 7: A4"
+  expect tab.has_text(css(".toast"), "The twins meet on that note.")
+}
+
+test "moving the star moves the entrances" {
+  tab = open_trio()
+  expect tab.is_checked("Meet on note 4")
+  tab.click("Meet on note 2")
+  expect entrances(tab) == ["0.53 s", "0.38 s", "0.00 s"]
+  expect tab.texts(css(".note.marked")) == ["2: D4"]
+}
+
+test "the keys write, erase and mark" {
+  tab = open_trio()
+  for key in ["left", "delete", "right", "up", "right", "down", "down", "enter"] {
+    tab.press_in(css("#grid"), key)
+  }
+
+  expect notes(tab) == "2: E4, 3: D4, 4: E4, 5: G4, 7: A4"
+  expect tab.is_checked("Meet on note 2") and tab.is_visible("Step 3: D4")
+}
+
+test "bars, scales and Clear" {
+  tab = open_trio()
+  expect tab.is_disabled("Remove a bar")
+  tab.click("Add a bar")
+  for _ in 0..20 { tab.press_in(css("#grid"), "right") }
+  tab.press("up")
+  expect tab.is_visible("2 bars") and notes(tab) == "{untouched}, 16: A4"
+  tab.click("Remove a bar")
+  tab.type("Scale", "Minor")
+  expect notes(tab) == "1: C4, 2: D4, 4: E♭4, 5: G4, 7: A♭4" and tab.is_visible("Step 8: rest")
+  tab.click("Clear")
+  expect notes(tab) == "5: G4" and tab.is_disabled("Clear")
+}

@@ -1,0 +1,88 @@
+// Writing the melody, with a pointer or with the keys.
+import widgets/toasts
+import ../player
+import ../rules/melody { degree_count }
+import ../rules/room { second }
+import ../studio
+import ./cell { Cell }
+
+const audition_length = second / 4
+
+// A press on a note erases it, unless it turns into a drag.
+data Pen { cell: Cell, will_erase: Bool = false }
+
+var pen = Pen { cell: Cell { step: 0, degree: 0 } }
+
+// The step that the keys work on, which is the last one that was touched.
+pub live cursor = min(@pen.cell.step, studio.piece.melody.steps.size - 1)
+
+pub fn press(event: PointerEvent) {
+  if not studio.may_drag(event) { return }
+  studio.begin_drag(:melody, event)
+  pressed = cell_under(event)
+  @pen = Pen {
+    cell: pressed,
+    will_erase: studio.piece.melody.note_at(pressed.step) == pressed.degree,
+  }
+
+  if not @pen.will_erase { write_to(pressed) }
+}
+
+pub fn move(event: PointerEvent) {
+  if studio.is_dragging(:melody, event) and cell_under(event) != @pen.cell {
+    write_to(cell_under(event))
+  }
+}
+
+pub fn release(event: PointerEvent) {
+  if not studio.is_dragging(:melody, event) { return }
+  studio.finish_drag()
+  if @pen.will_erase { erase() }
+}
+
+fn cell_under(event: PointerEvent) -> Cell {
+  Cell.at(event.x / event.width, event.y / event.height, studio.piece.melody.steps.size)
+}
+
+fn write_to(end: Cell) {
+  for passed in @pen.cell.line_to(end) {
+    studio.change_draft(piece => piece.melody.write(passed.step, passed.degree))
+  }
+
+  @pen = Pen { cell: end }
+  player.audition(end.degree, audition_length)
+}
+
+pub fn press_key(event: KeyEvent) {
+  if event.alt or event.ctrl or event.meta { return }
+  match event.key {
+    "ArrowLeft" => @pen.cell.step = max(@cursor - 1, 0)
+    "ArrowRight" => @pen.cell.step = min(@cursor + 1, studio.piece.melody.steps.size - 1)
+    "ArrowUp" => raise(1)
+    "ArrowDown" => raise(-1)
+    "Backspace" | "Delete" => erase()
+    "Enter" => mark(@cursor)
+    else => return
+  }
+
+  event.prevent_default()
+}
+
+// On a rest, this writes a note level with the one before it.
+fn raise(by: Int) {
+  steps = studio.piece.melody.steps
+  earlier = steps[..@cursor].filter_map(note => note).last() else (degree_count / 2)
+  degree = steps[@cursor].map(note => (note + by).clamp(0, degree_count - 1)) else earlier
+  studio.change(piece => piece.melody.write(@cursor, degree))
+  player.audition(degree, audition_length)
+}
+
+fn erase() {
+  if @cursor == studio.piece.melody.mark {
+    toasts.show("The twins meet on that note. Move the star to another before you erase it.")
+  }
+
+  studio.change(piece => piece.melody.erase(@cursor))
+}
+
+pub fn mark(step: Int) { studio.change(piece => piece.melody.move_mark(step)) }
