@@ -5,6 +5,7 @@ import ./roll/roll { Roll }
 import ./sound/speaker { BrowserSpeaker, Speaker }
 import ./stage/stage { Stage }
 import ./studio
+import ./tangle/tangle { Tangle }
 import ./transport { Transport }
 
 with Speaker = BrowserSpeaker {}
@@ -19,6 +20,7 @@ view Page() {
       <Stage/>
       <Cast/>
       <Roll/>
+      <Tangle/>
     </main>
     <toasts.ToastList/>
     <tooltips.Tooltips/>

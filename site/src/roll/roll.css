@@ -33,6 +33,7 @@
   cursor: pointer;
 }
 
+.stars input::before { content: none }
 .stars input::after { content: "★"; display: block; line-height: var(--star-row); text-align: center }
 .stars input:is(:hover, :checked) { color: var(--gold) }
 .stars input:checked::after { scale: 1.5 }

@@ -1,0 +1,129 @@
+// The whole pass at a glance, with a playhead to drag.
+import ../player
+import ../rules/room { Pace, in_seconds, second }
+import ../rules/score { Part }
+import ../rules/twin { Name }
+import ../studio
+import ../svg
+import ./chart { Chart }
+
+const key_stride = second / 4
+
+live layout = Chart(studio.score)
+live knot = @layout.thread(studio.score.parts[0])[studio.piece.melody.mark]
+
+pub view Tangle() {
+  live marked_note = studio.piece.melody.note_number(studio.piece.melody.mark)
+
+  <section class="panel" aria-labelledby="tangle-title">
+    <header>
+      <h2 id="tangle-title">"The tangle"</h2>
+      <p>"Threads touch when twins are in step. Drag to move through time."</p>
+    </header>
+    <Timeline/>
+    <footer class="row">
+      <p id="meeting">
+        "They meet on "
+        <b>"note {@marked_note}"</b>
+        " at "
+        <b>{in_seconds(studio.score.meeting)}</b> "."
+      </p>
+      <PaceSlider/>
+    </footer>
+  </section>
+}
+
+view Timeline() {
+  var is_scrubbing = false
+
+  fn scrub(event: PointerEvent) {
+    if @is_scrubbing {
+      player.seek(@layout.time_at(event.x * chart.width / event.width))
+    }
+  }
+
+  <svg
+    id="tangle"
+    viewBox="0 0 {chart.width} {chart.height}"
+    tabindex="0"
+    role="slider"
+    aria-label="Playhead"
+    aria-valuemin="0"
+    aria-valuemax={room.seconds(@layout.length).round_to(1)}
+    aria-valuenow={room.seconds(player.position).round_to(1)}
+    on.pointerdown={
+      @is_scrubbing = event.button == 0
+      scrub(event)
+    }
+    on.pointermove={scrub(event)}
+    on.pointerup={@is_scrubbing = false}
+    on.pointercancel={@is_scrubbing = false}
+    on.keydown.left.prevent={player.seek(player.position - key_stride)}
+    on.keydown.right.prevent={player.seek(player.position + key_stride)}
+  >
+    <Guides/>
+    for i, twin in studio.piece.twins {
+      <Thread name={twin.name} part={studio.score.parts[i]} lane_y={@layout.lane_y(i)}/>
+    }
+    <polygon class="knot" points={svg.star} transform={svg.place(@knot, scale: 0.9)}/>
+    <path class="playhead" d="M{@layout.x(player.position)} 2V{chart.bottom}"/>
+  </svg>
+}
+
+view Guides() {
+  for label in @layout.labeled_seconds() {
+    x = @layout.x(label * second)
+    <path class="rule" d="M{x} {chart.top}V{chart.bottom}"/>
+    <text class="time" x={x} y={chart.height - 3.0}>"{label} s"</text>
+  }
+  <text y={chart.top + 4.0}>"ahead"</text>
+  <text y={@layout.threads_bottom() + 3.0}>"behind"</text>
+  <path
+    class="crosshair"
+    d="M{@knot.x} {chart.top}V{chart.bottom}M{chart.left} {@knot.y}H{chart.right}"
+  />
+}
+
+view Thread(name: Name, part: Part, lane_y: F64) {
+  live points = @layout.thread(part)
+
+  <g class="thread twin-{name.name}">
+    <polyline points={svg.points(@points)}/>
+    <text y={lane_y + 3.5}>{name.label}</text>
+    <path class="lane" d="M{@layout.x(part.entrance())} {lane_y}H{@layout.x(part.exit())}"/>
+    for step in part.steps key step.index {
+      if step.note is none { continue }
+      start = @points[step.index]
+      <g class="beat" class.played={step.start < player.position}>
+        <circle cx={start.x} cy={start.y} r="2.1"/>
+        <path d="M{start.x} {lane_y - 4.0}v8"/>
+      </g>
+    }
+  </g>
+}
+
+// The pace is only set when the slider is let go, since each change begins the pass again.
+view PaceSlider() {
+  var held_at: Pace? = none
+  live shown: Pace = @held_at else studio.piece.pace
+
+  task follow_piece {
+    restart on studio.piece.pace
+
+    @held_at = none
+  }
+
+  <div class="row end pace">
+    <label for="pace">"Pace"</label>
+    <input
+      id="pace"
+      type="range"
+      min={room.slowest_pace}
+      max={room.quickest_pace}
+      value={@shown}
+      on.input={@held_at = value}
+      on.change={studio.change(piece => piece.pace = value)}
+    />
+    <output>"{@shown} bpm"</output>
+  </div>
+}

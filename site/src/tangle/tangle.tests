@@ -1,0 +1,58 @@
+import test_tabs { BrowserTab, css }
+import ../helpers { FakeSpeaker, Reel, Tape, entrances, listen, open_trio, pitches, tempos }
+import ../sound/speaker { Speaker }
+
+with test_tabs, Tape = Reel {}, Speaker = FakeSpeaker {}
+
+fn playhead(tab: BrowserTab) -> Text? { tab.attribute(css("#tangle"), "aria-valuenow") }
+
+// The pass takes 5 seconds, so a second is 110 wide, and the meeting is at 40 + 275. The average
+// entrance is at 1.2 seconds, which puts Eve 1.2 ahead, Bob 0.3 behind and Ada 0.9 behind.
+test "the threads cross at the star, and the lanes run from entrance to exit" {
+  tab = open_trio()
+  expect tab.texts(css("#meeting")) == ["They meet on note 4 at 2.50 s."]
+  expect tab.attribute(css(".knot"), "transform") == "translate(315 86.5) scale(0.9)"
+  expect tab.attribute(css(".time", text: "3 s"), "x") == "370"
+  (name, first, last, lane) = each(
+    ("ada", "271,143.9 ", " 359,29.1", "M271 178.5H359"),
+    ("bob", "205,105.6 ", " 425,67.4", "M205 189.5H425"),
+    ("eve", "40,10 ", " 590,163", "M40 200.5H590"),
+  )
+  points = tab.attribute(css(".thread.twin-{name} polyline"), "points") else ""
+  expect points.starts_with(first) and points.contains(" 315,86.5 ") and points.ends_with(last)
+  expect tab.attribute(css(".twin-{name} .lane"), "d") == lane
+  expect tab.count(css(".twin-{name} .beat")) == 5
+}
+
+test "dragging the playhead moves the room, silently, until it's let go" {
+  tab = open_trio()
+  tab.point_at(css("#tangle"), 150.0, 50.0)
+  tab.pointer_down()
+  expect playhead(tab) == "1"
+  tab.point_at(css("#tangle"), 322.0, 50.0)
+  tab.pointer_up()
+  tab.point_at(css("#tangle"), 500.0, 50.0)
+  listen(200ms)
+  expect playhead(tab) == "2.6" and Tape.heard().is_empty()
+  expect tab.count(css(".played")) == 12 and tab.count(css(".spotlight")) == 3
+}
+
+test "the arrow keys move the playhead, and Play at the end starts over" {
+  tab = open_trio()
+  for _ in 0..30 { tab.press_in(css("#tangle"), "right") }
+  expect playhead(tab) == "5" and tab.attribute(css(".playhead"), "d") == "M590 2V206"
+  tab.click("Play")
+  listen(500ms)
+  expect pitches(:eve) == [48]
+}
+
+test "half the pace takes twice the time, and the meeting can be heard from just before it" {
+  tab = open_trio()
+  tab.type("Pace", "60")
+  expect tempos(tab) == ["150 bpm", "60 bpm", "24 bpm"]
+  expect entrances(tab) == ["4.20 s", "3.00 s", "0.00 s"]
+  tab.click("Hear them meet")
+  listen(3200ms)
+  expect pitches(:eve) == [52, 55]
+  expect Tape.heard().count(it => it.tone.is_marked) == 3
+}
