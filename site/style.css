@@ -23,6 +23,8 @@ html, body, .page { background: var(--night) }
 
 .page { max-width: 1560px; margin: 0 auto; padding: 0 16px 16px }
 .page > header { display: flex; flex-wrap: wrap; align-items: center; gap: 8px 24px; padding: 10px 0 }
+.toolbar { --gap: 2px; margin-left: auto }
+.play { min-width: 6.4em }
 
 h1 { margin: 0; font-size: 26px; font-weight: 400; white-space: nowrap }
 h1 em { display: inline-block; color: var(--gold); rotate: -6deg }

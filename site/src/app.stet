@@ -1,20 +1,24 @@
+import widgets/dialog
 import widgets/toasts
 import widgets/tooltips
 import ./cast/cast { Cast }
+import ./keys
 import ./roll/roll { Roll }
 import ./sound/speaker { BrowserSpeaker, Speaker }
 import ./stage/stage { Stage }
 import ./studio
 import ./tangle/tangle { Tangle }
-import ./transport { Transport }
+import ./toolbar/toolbar { Toolbar }
+import ./toolbar/transport { Transport }
 
 with Speaker = BrowserSpeaker {}
 
 view Page() {
-  <div class="page dark" on.keydown.escape={studio.cancel_drag()}>
+  <div class="page dark" on.keydown={keys.press(event)}>
     <header>
       <h1>"Twins in a " <em>"Slanted"</em> " Room"</h1>
       <Transport/>
+      <Toolbar/>
     </header>
     <main>
       <Stage/>
@@ -22,6 +26,7 @@ view Page() {
       <Roll/>
       <Tangle/>
     </main>
+    <dialog.ConfirmDialog/>
     <toasts.ToastList/>
     <tooltips.Tooltips/>
   </div>

@@ -1,5 +1,6 @@
 // The piece that's being worked on, which the browser keeps from one visit to the next.
 import storage
+import extra/undo
 import ./rules/examples { Example }
 import ./rules/piece { Piece }
 import ./rules/score { Score }
@@ -10,12 +11,15 @@ pub type Surface = floor | melody
 // A drag works on a draft, which the whole page shows, and which is kept only when the drag ends.
 data Drag { surface: Surface, pointer: Int, draft: Piece }
 
-live saved = storage.slot("piece", Example.eye_to_eye.piece(), on.outside_change: cancel_drag())
+live saved = storage.slot("piece", Example.eye_to_eye.piece(), on.outside_change: start_afresh())
+var history = undo.History<Piece>.new()
 var drag: Drag? = none
 var chosen_name = Name.ada
 
 pub live piece = @drag?.draft else @saved.value
 pub live score = Score(@piece)
+pub live can_undo = @history.can_undo()
+pub live can_redo = @history.can_redo()
 pub live is_drawing_walk = @drag?.surface == :floor and @piece != @saved.value
 
 // The index of the twin that's being edited. If that one leaves, the first takes its place.
@@ -29,13 +33,33 @@ pub fn choose(name: Name) {
 
 pub fn keep(take changed: Piece) {
   cancel_drag()
-  if changed != @saved.value { @saved.set(changed) }
+  if changed == @saved.value { return }
+  @history.record(@saved.value)
+  @saved.set(changed)
 }
 
 pub fn change(make_change: fn(edit Piece)) {
   var changed = @saved.value
   make_change(edit changed)
   keep(changed)
+}
+
+pub fn undo_change() {
+  if @drag is not none { return cancel_drag() }
+  var restored = copy @saved.value
+  if @history.undo(edit restored) { @saved.set(restored) }
+}
+
+pub fn redo_change() {
+  cancel_drag()
+  var restored = copy @saved.value
+  if @history.redo(edit restored) { @saved.set(restored) }
+}
+
+// Once another tab has changed the piece, undoing here would erase its work.
+fn start_afresh() {
+  cancel_drag()
+  @history.clear()
 }
 
 // This is false for a right click, and for a second finger while the first is dragging.

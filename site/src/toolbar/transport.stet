@@ -1,9 +1,14 @@
 import icons { Icon }
-import ./player
+import ../player
 
 pub view Transport() {
   <div class="transport row" role="group" aria-label="Playback">
-    <button class="primary play" on.click={player.toggle()}>
+    <button
+      class="primary play"
+      data-tip="Play or pause"
+      data-tip-keys="Space"
+      on.click={player.toggle()}
+    >
       if player.is_playing {
         <Icon name={icons.pause}/>"Pause"
       } else {

@@ -1,0 +1,1 @@
+.example { display: grid; padding-block: 3px }

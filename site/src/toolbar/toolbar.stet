@@ -1,0 +1,36 @@
+import icons { Icon }
+import widgets/menus
+import ../rules/examples { Example }
+import ../studio
+import ./opening
+
+pub view Toolbar() {
+  <div class="toolbar row">
+    <button
+      class="ghost icon"
+      aria-label="Undo"
+      data-tip="Undo"
+      disabled={not studio.can_undo}
+      on.click={studio.undo_change()}
+    >
+      <Icon name={icons.undo_2}/>
+    </button>
+    <button
+      class="ghost icon"
+      aria-label="Redo"
+      data-tip="Redo"
+      disabled={not studio.can_redo}
+      on.click={studio.redo_change()}
+    >
+      <Icon name={icons.redo_2}/>
+    </button>
+    <menus.Menu class="ghost">
+      view label() { <Icon name={icons.music}/>"Pieces" }
+      for example in Example.all {
+        <menus.MenuItem aria-label={example.title} on.click={opening.open(example.piece())}>
+          <span class="example">{example.title}<small class="muted">{example.summary}</small></span>
+        </menus.MenuItem>
+      }
+    </menus.Menu>
+  </div>
+}
