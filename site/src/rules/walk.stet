@@ -13,6 +13,10 @@ pub type Walk { pub readonly spots: List<Spot> }
 
 pub Walk is Json
 
+pub fn Walk.from_spots(spots: List<Spot>) -> Walk? {
+  if spots.size == leg_count + 1 { Walk { spots } } else { none }
+}
+
 // A line of one point gives a walk on the spot.
 pub fn Walk.along(line: [Spot]) -> Walk {
   require not line.is_empty()

@@ -1,13 +1,20 @@
 // Putting another piece in the room.
+import router
 import widgets/dialog
+import widgets/toasts
+import ../formats/link
 import ../rules/examples { Example }
 import ../rules/piece { Piece }
 import ../studio
 
-// The page keeps only one piece, so it asks before it replaces someone's own work.
-pub action open(other: Piece) {
+pub action open(example: Example) {
   restart if running
 
+  await replace_piece(example.piece())
+}
+
+// The page keeps only one piece, so it asks before it replaces someone's own work.
+fn replace_piece(other: Piece) {
   is_own_work = Example.all.all(example => example.piece() != studio.piece)
   if is_own_work and other != studio.piece {
     detail = "Undo can bring yours back, but only until you leave this page."
@@ -15,4 +22,21 @@ pub action open(other: Piece) {
   }
 
   studio.keep(other)
+}
+
+task open_link {
+  restart on router.fragment()
+
+  code = router.fragment()
+  if code.is_empty() { return }
+  if link.decode(code) is some(shared) {
+    // A change of address dismisses any question, so let this one settle before asking.
+    await sleep(0ms)
+    await replace_piece(shared)
+  } else {
+    toasts.show("That link is damaged. It may have been cut short.", kind: :error)
+  }
+
+  // Otherwise a reload would open the link again, over any changes.
+  router.replace("?")
 }

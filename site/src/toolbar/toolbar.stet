@@ -3,6 +3,7 @@ import widgets/menus
 import ../rules/examples { Example }
 import ../studio
 import ./opening
+import ./sharing
 
 pub view Toolbar() {
   <div class="toolbar row">
@@ -27,10 +28,14 @@ pub view Toolbar() {
     <menus.Menu class="ghost">
       view label() { <Icon name={icons.music}/>"Pieces" }
       for example in Example.all {
-        <menus.MenuItem aria-label={example.title} on.click={opening.open(example.piece())}>
+        <menus.MenuItem aria-label={example.title} on.click={opening.open(example)}>
           <span class="example">{example.title}<small class="muted">{example.summary}</small></span>
         </menus.MenuItem>
       }
+    </menus.Menu>
+    <menus.Menu class="ghost">
+      view label() { <Icon name={icons.share}/>"Share" }
+      <menus.MenuItem on.click={sharing.copy_link()}>"Copy a link"</menus.MenuItem>
     </menus.Menu>
   </div>
 }

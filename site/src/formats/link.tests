@@ -1,0 +1,26 @@
+import ../rules/fixtures { Sketch, trio }
+
+test "a link gives back its piece" (sketch: Sketch, scale: Scale, instrument: Instrument) {
+  var piece = sketch.piece()
+  piece.scale = scale
+  piece.set_instrument(0, instrument)
+  expect decode(encode(piece)) == piece
+}
+
+test "a link that's cut short anywhere is refused" {
+  code = encode(trio())
+  for size in 0..code.size { expect decode(code.first_bytes(size)) is none }
+}
+
+test "a link with a wrong byte never panics" (at: u16, byte: u8) {
+  var bytes =
+    codec.from_base64_exact(encode(trio()), codec.base64_url_safe) else panic("it's base64")
+  bytes[Int(at) % bytes.size] = byte
+  _ = decode(codec.base64_url(bytes))
+}
+
+test "links name these by position, so a new one has to go at the end" {
+  expect Scale.all[..5] == [:pentatonic, :major, :minor, :lydian, :hirajoshi]
+  expect Instrument.all[..5] == [:marimba, :music_box, :harp, :flute, :reed]
+  expect Register.all[..3] == [:low, :middle, :high]
+}

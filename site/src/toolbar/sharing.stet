@@ -1,0 +1,17 @@
+// Taking the piece out of the page.
+import browser
+import router
+import widgets/toasts
+import ../formats/link
+import ../studio
+
+pub action copy_link() {
+  skip if running
+
+  (address, _) = router.url.cut('#')
+  if await Clipboard.write("{window.origin}{address}#{link.encode(studio.piece)}") {
+    toasts.show("Copied a link that holds the whole piece.", kind: :success)
+  } else {
+    toasts.show("This browser wouldn't copy the link.", kind: :error)
+  }
+}
