@@ -18,6 +18,8 @@ pub data Tone {
 // A stretch of time, which includes `from` but not `until`.
 pub data Stretch { from: Micros, until: Micros }
 
+pub fn whole_pass(score: Score) -> Stretch { Stretch { from: 0, until: score.length() } }
+
 pub fn of_twin(piece: Piece, score: Score, index: Int, stretch: Stretch) -> List<Tone> {
   twin = piece.twins[index]
   part = score.parts[index]

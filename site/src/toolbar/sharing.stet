@@ -3,6 +3,7 @@ import browser
 import router
 import widgets/toasts
 import ../formats/link
+import ../formats/midi
 import ../studio
 
 pub action copy_link() {
@@ -14,4 +15,8 @@ pub action copy_link() {
   } else {
     toasts.show("This browser wouldn't copy the link.", kind: :error)
   }
+}
+
+pub fn download_midi() {
+  Files.download(File([Uint8Array(midi.encode(studio.piece))], "twins.mid", type: "audio/midi"))
 }

@@ -1,5 +1,7 @@
 import test_tabs { css, open_tab }
+import ../formats/midi
 import ../helpers { entrances, open_trio, tempos }
+import ../rules/fixtures { trio }
 
 with test_tabs
 
@@ -38,4 +40,11 @@ test "a damaged link says so, and leaves the piece alone" {
   tab = open_trio()
   tab.visit("/#AAEAAQ")
   expect tab.has_text(css(".toast"), "That link is damaged") and tempos(tab).size == 3
+}
+
+test "the MIDI download is of the piece in the room" {
+  tab = open_trio()
+  tab.click("Share")
+  tab.click("Download as MIDI")
+  expect tab.downloads().map(file => (file.name, file.body)) == [("twins.mid", midi.encode(trio()))]
 }
