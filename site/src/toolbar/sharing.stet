@@ -4,6 +4,7 @@ import router
 import widgets/toasts
 import ../formats/link
 import ../formats/midi
+import ../sound/recording
 import ../studio
 
 pub action copy_link() {
@@ -19,4 +20,12 @@ pub action copy_link() {
 
 pub fn download_midi() {
   Files.download(File([Uint8Array(midi.encode(studio.piece))], "twins.mid", type: "audio/midi"))
+}
+
+pub action download_sound() {
+  queue if running
+
+  toasts.show("Recording one pass…", duration: 2s)
+  file = await recording.record(copy studio.piece)
+  Files.download(File([Uint8Array(file)], "twins.wav", type: "audio/wav"))
 }

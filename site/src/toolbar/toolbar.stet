@@ -36,6 +36,7 @@ pub view Toolbar() {
     <menus.Menu class="ghost">
       view label() { <Icon name={icons.share}/>"Share" }
       <menus.MenuItem on.click={sharing.copy_link()}>"Copy a link"</menus.MenuItem>
+      <menus.MenuItem on.click={sharing.download_sound()}>"Download as sound"</menus.MenuItem>
       <menus.MenuItem on.click={sharing.download_midi()}>"Download as MIDI"</menus.MenuItem>
     </menus.Menu>
   </div>
