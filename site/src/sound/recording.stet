@@ -4,11 +4,14 @@ import ../formats/wav { sample_rate }
 import ../rules/piece { Piece }
 import ../rules/room { second }
 import ../rules/score { Score }
-import ../rules/tones
+import ../rules/tones { Tone }
 import ./synth { Synth }
 
 const silence_before = second / 2
 const ring_after = 3 * second
+
+// A tone costs the browser time even while it's waiting to begin, so they're recorded in batches.
+const batch_size = 8
 
 // Gives a WAV file.
 pub fn record(piece: Piece) -> List<u8> {
@@ -16,10 +19,24 @@ pub fn record(piece: Piece) -> List<u8> {
   frames = (silence_before + score.length() + ring_after) * sample_rate / second
   context = OfflineAudioContext(2, frames, sample_rate)
   voices = Synth(context)
-  for tone in tones.of_all_twins(piece, score, tones.whole_pass(score)) {
-    voices.play(tone, silence_before + tone.start)
+  played = tones.of_all_twins(piece, score, tones.whole_pass(score)).sorted_by(tone => tone.start)
+  for first in 0..played.size by batch_size {
+    batch = played[first..min(first + batch_size, played.size)]
+    dry = await record_dry(batch)
+    voices.play_recorded(dry, silence_before + played[first].start)
   }
 
   sound = await context.start_rendering()
   wav.encode(sound.get_channel_data(0).list(), sound.get_channel_data(1).list())
+}
+
+fn record_dry(batch: [Tone]) -> AudioBuffer {
+  start = batch[0].start
+  end = batch.map(tone => tone.start + synth.audible_for(tone)).max() else start
+  context = OfflineAudioContext(2, (end - start) * sample_rate / second, sample_rate)
+  for tone in batch {
+    synth.play_dry(context, context.destination, tone, tone.start - start)
+  }
+
+  await context.start_rendering()
 }

@@ -1,7 +1,7 @@
 // Builds each tone from sine waves, and plays it in a small echoing room.
 import browser
 import random
-import ../rules/room { Micros, seconds }
+import ../rules/room { Micros, micros, seconds }
 import ../rules/tones { Tone }
 import ./timbre { Partial }
 
@@ -54,34 +54,12 @@ fn fading_noise(context: BaseAudioContext) -> AudioBuffer {
 }
 
 // `time` is on the context's clock.
-pub fn Synth.play(self, tone: Tone, time: Micros) {
-  voice = timbre.of(tone.instrument)
-  (level, ring) = if tone.is_marked {
-    (marked_note_level, marked_note_ring)
-  } else {
-    (note_level, 1.0)
-  }
+pub fn Synth.play(self, tone: Tone, time: Micros) { play_dry(@context, @bus, tone, time) }
 
-  start = seconds(time)
-  let_go = seconds(time + tone.length)
-
-  envelope = GainNode(@context, gain: 0)
-  envelope.gain.set_value_at_time(0, start)
-  envelope.gain.linear_ramp_to_value_at_time(level, start + voice.attack)
-  envelope.gain.set_target_at_time(0, let_go, voice.release * ring)
-  panner = StereoPannerNode(@context, pan: 0.8 * tone.side)
-  envelope.connect(panner)
-  panner.connect(@bus)
-
-  for partial in voice.partials {
-    wave = OscillatorNode(@context, frequency: timbre.frequency(tone.pitch) * partial.ratio)
-    volume = GainNode(@context, gain: partial.level)
-    volume.gain.set_target_at_time(0, start, partial.fade * ring)
-    wave.connect(volume)
-    volume.connect(envelope)
-    wave.start(start)
-    wave.stop(let_go + voice.release * ring * fades_to_silence)
-  }
+pub fn Synth.play_recorded(self, sound: AudioBuffer, time: Micros) {
+  source = AudioBufferSourceNode(@context, buffer: sound)
+  source.connect(@bus)
+  source.start(seconds(time))
 }
 
 // Silences every tone so far, including those that haven't begun, by abandoning their bus.
@@ -89,4 +67,37 @@ pub fn Synth.hush(edit self) {
   @bus.gain.set_target_at_time(0, @context.current_time, 0.008)
   @bus = GainNode(@context)
   @bus.connect(@room)
+}
+
+// Sends a tone straight to `output`, with no echo.
+pub fn play_dry(context: BaseAudioContext, output: AudioNode, tone: Tone, time: Micros) {
+  voice = timbre.of(tone.instrument)
+  level = if tone.is_marked { marked_note_level } else { note_level }
+  start = seconds(time)
+
+  envelope = GainNode(context, gain: 0)
+  envelope.gain.set_value_at_time(0, start)
+  envelope.gain.linear_ramp_to_value_at_time(level, start + voice.attack)
+  envelope.gain.set_target_at_time(0, seconds(time + tone.length), voice.release * ring(tone))
+  panner = StereoPannerNode(context, pan: 0.8 * tone.side)
+  envelope.connect(panner)
+  panner.connect(output)
+
+  for partial in voice.partials {
+    wave = OscillatorNode(context, frequency: timbre.frequency(tone.pitch) * partial.ratio)
+    volume = GainNode(context, gain: partial.level)
+    volume.gain.set_target_at_time(0, start, partial.fade * ring(tone))
+    wave.connect(volume)
+    volume.connect(envelope)
+    wave.start(start)
+    wave.stop(seconds(time + audible_for(tone)))
+  }
+}
+
+fn ring(tone: Tone) -> F64 {
+  if tone.is_marked { marked_note_ring } else { 1.0 }
+}
+
+pub fn audible_for(tone: Tone) -> Micros {
+  tone.length + micros(timbre.of(tone.instrument).release * ring(tone) * fades_to_silence)
 }
