@@ -14,6 +14,10 @@ pub var is_playing = false
 pub var is_repeating = true
 pub var position: Micros = 0
 
+// A pass waits while a walk is being drawn.
+live is_running = @is_playing and not studio.is_drawing_walk
+pub live has_begun = @is_running or @position > 0
+
 // This is none between passes, and the next one then begins at `position`.
 var current_pass: Pass? = none
 var last_audition: Micros? = none
@@ -76,7 +80,7 @@ task rewind_when_retimed {
 }
 
 task feed_speaker {
-  run while @is_playing and not studio.is_drawing_walk
+  run while @is_running
 
   loop {
     deal_tones()
@@ -104,7 +108,7 @@ fn deal_tones() {
 }
 
 task move_playhead {
-  run while @is_playing
+  run while @is_running
 
   loop {
     _ = await Window.next_frame()

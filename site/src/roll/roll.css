@@ -61,6 +61,14 @@
 .note { margin: 1px 0 0 1px; border-radius: 4px; background: #d9d0f0 }
 .note.marked { background: var(--gold); box-shadow: 0 0 10px #ffd76a99 }
 
+.place {
+  margin: 1px 0 0 1px;
+  border-radius: 4px;
+  outline: 2px solid var(--twin);
+  outline-offset: calc(1px + var(--ring) * 2px);
+  background: var(--twin);
+}
+
 @media (pointer: coarse) {
   .roll { --star-row: 32px; --grid-height: 288px; --narrowest-step: 24px }
 }

@@ -1,5 +1,6 @@
 // The melody as a piano roll, with a star to choose above each note.
 import icons { Icon }
+import ../player
 import ../rules/melody { Melody, degree_count }
 import ../rules/scale { Scale }
 import ../studio
@@ -72,11 +73,26 @@ view Grid(tune: Melody, scale: Scale) {
         <span class="sr-only">"{step + 1}: {scale.note_name(degree)}"</span>
       </div>
     }
+    if player.has_begun { <Places/> }
     <p class="sr-only" role="status">
       "Step {writing.cursor + 1}: "
       if tune.note_at(writing.cursor) is some(degree) { {scale.note_name(degree)} } else { "rest" }
     </p>
   </div>
+}
+
+// A ring for each twin, round the note that it's playing. They nest when twins share a note.
+view Places() {
+  for i, twin in studio.piece.twins {
+    step = studio.score.parts[i].note_sounding(player.position) else continue
+    degree = step.note else continue
+    <div
+      class="place twin-{twin.name.name}"
+      style.--ring={i}
+      style.grid-column={step.index + 1}
+      style.grid-row={degree_count - degree}
+    ></div>
+  }
 }
 
 view Controls(tune: Melody) {

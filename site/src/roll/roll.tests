@@ -79,3 +79,13 @@ test "bars, scales and Clear" {
   tab.click("Clear")
   expect notes(tab) == "5: G4" and tab.is_disabled("Clear")
 }
+
+test "each twin's ring is on the note that it's playing" {
+  tab = open_trio()
+  expect tab.count(css(".place")) == 0
+  for _ in 0..8 { tab.press_in(css("#tangle"), "right") }
+
+  // Two seconds in, Ada hasn't entered, Bob is holding the second note and Eve is on the third.
+  expect tab.bounding_boxes(css(".place")) == tab.bounding_boxes(css(".note"))[1..3]
+  expect tab.bounding_box(css(".place.twin-eve")) == tab.bounding_boxes(css(".note"))[2]
+}

@@ -65,5 +65,15 @@ pub fn Part.entrance(self) -> Micros { @steps[0].start }
 
 pub fn Part.exit(self) -> Micros { @steps[@steps.size - 1].end() }
 
+pub fn Part.steps_begun(self, time: Micros) -> [Step] {
+  @steps[..@steps.partition_point(step => step.start <= time)]
+}
+
+// The step whose note is being held, if the twin has entered and hasn't yet finished.
+pub fn Part.note_sounding(self, time: Micros) -> Step? {
+  if time >= @exit() { return none }
+  @steps_begun(time).last_where(step => step.note is not none)
+}
+
 // When the last twin finishes.
 pub fn Score.length(self) -> Micros { @parts.map(part => part.exit()).max() else 0 }

@@ -13,10 +13,9 @@ pub data Pose { presence: Presence, progress: F64, stride: F64 = 0.0, song: F64 
 
 pub fn at(part: Part, time: Micros) -> Pose {
   if time >= part.exit() { return Pose { presence: :finished, progress: 1.0 } }
-  begun = part.steps[..part.steps.partition_point(step => step.start <= time)]
-  current = begun.last() else return Pose { presence: :waiting, progress: 0.0 }
+  current = part.steps_begun(time).last() else return Pose { presence: :waiting, progress: 0.0 }
   steps_taken = F64(current.index) + F64(time - current.start) / F64(current.length)
-  last_note = begun.last_where(step => step.note is not none)
+  last_note = part.note_sounding(time)
   Pose {
     presence: :walking,
     progress: steps_taken / F64(part.steps.size),

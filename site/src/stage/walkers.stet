@@ -31,10 +31,7 @@ fn walker_now(i: Int) -> Walker {
   Walker { name: twin.name, spot: twin.walk.spot_at(now.progress), pose: now }
 }
 
-// Until the piece begins, nobody is dimmed for being silent.
-live has_begun = player.is_playing or player.position > 0
-
-pub live meeting_glow = if @has_begun {
+pub live meeting_glow = if player.has_begun {
   afterglow(player.position - studio.score.meeting, spotlight_lasts)
 } else {
   0.0
@@ -42,17 +39,20 @@ pub live meeting_glow = if @has_begun {
 
 pub view Walkers() {
   for i, twin in studio.piece.twins {
-    if @has_begun { <Ripples twin={twin} part={studio.score.parts[i]}/> }
+    if player.has_begun { <Ripples twin={twin} part={studio.score.parts[i]}/> }
   }
   if @meeting_glow > 0.0 { <Spotlights/> }
   for walker in @walkers.sorted_by(walker => project(walker.spot).y) {
     <g
       class="walker twin-{walker.name.name}"
-      class.silent={@has_begun and walker.pose.presence != :walking}
+      class.silent={player.has_begun and walker.pose.presence != :walking}
       transform={standing_at(walker.spot)}
       on.pointerdown={drawing.grab(walker.name, walker.spot)}
     >
-      <Figure stride={walker.pose.stride} song={if @has_begun { walker.pose.song } else { 0.0 }}/>
+      <Figure
+        stride={walker.pose.stride}
+        song={if player.has_begun { walker.pose.song } else { 0.0 }}
+      />
     </g>
   }
 }
