@@ -25,13 +25,14 @@ html, body, .page { background: var(--night) }
 .page > header { display: flex; flex-wrap: wrap; align-items: center; gap: 8px 24px; padding: 10px 0 }
 .toolbar { --gap: 2px; margin-left: auto }
 .play { min-width: 6.4em }
+.transport [aria-pressed="true"] svg { color: var(--gold) }
 
 h1 { margin: 0; font-size: 26px; font-weight: 400; white-space: nowrap }
 h1 em { display: inline-block; color: var(--gold); rotate: -6deg }
 
 main { display: grid; grid-template-columns: minmax(0, 1fr); gap: 12px }
 
-@media (min-width: 1000px) {
+@media (min-width: 960px) {
   main { grid-template-columns: repeat(12, minmax(0, 1fr)) }
   main > section { grid-column: span 6 }
   main > .stage { grid-column: span 7 }
@@ -52,3 +53,26 @@ main { display: grid; grid-template-columns: minmax(0, 1fr); gap: 12px }
 .panel > header p { flex: 1; margin: 0; color: var(--muted-foreground); font-size: 13px; line-height: 1.3 }
 .panel h2 { margin: 0; font-size: 19px; font-weight: 400; white-space: nowrap }
 .panel select { width: auto; min-height: 28px; padding-block: 2px; font-size: 13px }
+
+/* On a phone the page is long, so Play stays in reach at the bottom of the screen. */
+@media (max-width: 760px) {
+  .page { padding: 0 10px 76px }
+  .page > header { column-gap: 0 }
+  h1 { font-size: 20px }
+  .toolbar { --gap: 0 }
+  .toasts { --toasts-inset: auto 10px 72px auto }
+
+  .transport {
+    --gap: 4px;
+    position: fixed;
+    inset: auto 0 0;
+    z-index: 1;
+    flex-wrap: nowrap;
+    justify-content: center;
+    padding: 8px 4px;
+    border-top: 1px solid var(--rule);
+    background: var(--night);
+  }
+
+  .transport button { font-size: 14px }
+}

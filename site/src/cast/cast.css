@@ -1,5 +1,6 @@
-ul { display: grid; flex: 1; grid-auto-rows: minmax(34px, 52px); margin: 0; padding: 0; list-style: none }
-li { display: grid; margin: 0 }
+.cast { container-type: inline-size }
+ul { display: flex; flex: 1; flex-direction: column; margin: 0; padding: 0; list-style: none }
+li { display: grid; flex: 1; min-height: 36px; max-height: 76px; margin: 0 }
 
 .member {
   display: grid;
@@ -22,7 +23,13 @@ strong { color: var(--twin); font-size: 15px }
 span { color: var(--muted-foreground); font-size: 13px; font-variant-numeric: tabular-nums; text-align: right }
 b { color: var(--foreground) }
 
-svg { width: 100%; height: 32px; overflow: visible }
+.member svg { width: 100%; height: 36px; overflow: visible }
 line { stroke: #ffffff26; stroke-dasharray: 2 4 }
 polyline { fill: none; stroke: var(--twin); stroke-width: 2.2; stroke-linejoin: round }
 polygon { fill: var(--gold) }
+
+@container (max-width: 400px) {
+  .member { grid-template-columns: 3em minmax(0, 1fr) 7.9em; row-gap: 0; padding-block: 3px }
+  li { min-height: 46px }
+  strong, .member svg { grid-row: span 2 }
+}

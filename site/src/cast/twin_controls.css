@@ -11,6 +11,7 @@ h3 { margin: 0; color: var(--twin); font: 600 13px var(--font-sans); white-space
 .row { --gap: 4px; grid-column: -2 }
 button { padding-inline: 8px }
 
-@media (max-width: 520px) {
+@container (max-width: 430px) {
   .controls { grid-template-columns: minmax(0, 1fr) }
+  button { gap: 4px; padding-inline: 5px }
 }

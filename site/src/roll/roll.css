@@ -1,4 +1,4 @@
-.roll { --star-row: 24px; --grid-height: 192px; display: flex; flex: 1; gap: 6px }
+.roll { --star-row: 24px; --grid-height: clamp(192px, 15vw, 240px); display: flex; flex: 1; gap: 6px }
 
 .pitches {
   display: grid;
@@ -29,14 +29,15 @@
   appearance: none;
   background: none;
   box-shadow: none;
-  color: #7a6f9a;
+  color: #8579a8;
+  font-size: 11px;
   cursor: pointer;
 }
 
 .stars input::before { content: none }
 .stars input::after { content: "★"; display: block; line-height: var(--star-row); text-align: center }
 .stars input:is(:hover, :checked) { color: var(--gold) }
-.stars input:checked::after { scale: 1.5 }
+.stars input:checked::after { scale: 1.9 }
 
 #grid {
   position: relative;

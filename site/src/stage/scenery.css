@@ -15,5 +15,10 @@
 .tile { fill: #fff; opacity: 0.075 }
 
 text { fill: var(--muted-foreground); font-family: var(--font-heading); font-style: italic }
-.tiny { font-size: 16px; text-anchor: middle }
+.tiny { font-size: 19px; text-anchor: middle }
 .huge { font-size: 26px; text-anchor: end }
+
+@container (max-width: 500px) {
+  .tiny { font-size: 30px }
+  .huge { font-size: 40px; translate: 0 10px }
+}

@@ -15,7 +15,7 @@ pub view Scenery() {
     <Casement wall={back_wall} from={0.24} to={0.36}/>
     <Casement wall={back_wall} from={0.62} to={0.84}/>
     <Floor/>
-    <text class="tiny" x="196" y="126">"tiny and quick"</text>
+    <text class="tiny" x="180" y="120">"tiny and quick"</text>
     <text class="huge" x="932" y="554">"huge and slow"</text>
   </g>
 }

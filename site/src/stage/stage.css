@@ -1,7 +1,7 @@
 .stage { position: relative; align-self: center; container-type: inline-size }
 svg { display: block; width: 100%; overflow: visible; cursor: crosshair; touch-action: none; user-select: none }
 
-p { margin: 0; color: var(--muted-foreground); line-height: 1.45 }
+p { margin: 0; color: var(--muted-foreground); font-size: 14px; line-height: 1.45 }
 p span { color: var(--gold) }
 p b { color: var(--twin) }
 

@@ -5,16 +5,15 @@ import ../rules/room { Micros, second }
 import ../rules/score { Part, Score }
 import ../rules/vector { Vector }
 
-pub const width = 600.0
 pub const height = 222.0
 pub const left = 40.0
-pub const right = 590.0
 pub const top = 10.0
 pub const bottom = 206.0
 
 const lane_height = 11.0
 const gap_above_lanes = 10.0
-const most_labels = 10
+const right_margin = 10.0
+const least_label_width = 50.0
 
 // Twins who are almost in step shouldn't be stretched to look far apart.
 const smallest_range = second / 4
@@ -22,13 +21,14 @@ const smallest_range = second / 4
 // `average_times` has when the twins reach each step, on average, and `range` is the furthest that
 // any of them strays from that.
 pub type Chart {
+  pub readonly width: F64,
   pub readonly length: Micros,
   twin_count: Int,
   average_times: List<Micros>,
   range: Micros,
 }
 
-pub fn Chart.new(score: Score) -> Chart {
+pub fn Chart.new(score: Score, width: F64) -> Chart {
   all_times = score.parts.map(times_of)
   average_times =
     List.filled_by(all_times[0].size, i => all_times.sum(times => times[i]) / all_times.size)
@@ -37,18 +37,20 @@ pub fn Chart.new(score: Score) -> Chart {
     for i, time in times { range = max(range, (time - average_times[i]).abs()) }
   }
 
-  Chart { length: score.length(), twin_count: score.parts.size, average_times, range }
+  Chart { width, length: score.length(), twin_count: score.parts.size, average_times, range }
 }
 
 // When each step begins, and then when the last one ends.
 fn times_of(part: Part) -> List<Micros> { part.steps.map(step => step.start) + [part.exit()] }
 
+pub fn Chart.right(self) -> F64 { @width - right_margin }
+
 pub fn Chart.x(self, time: Micros) -> F64 {
-  (left + (right - left) * F64(time) / F64(@length)).round_to(1)
+  (left + (@right() - left) * F64(time) / F64(@length)).round_to(1)
 }
 
 pub fn Chart.time_at(self, x: F64) -> Micros {
-  ((x - left) / (right - left) * F64(@length)).to_int_clamped(0, @length)
+  ((x - left) / (@right() - left) * F64(@length)).to_int_clamped(0, @length)
 }
 
 pub fn Chart.threads_bottom(self) -> F64 {
@@ -72,6 +74,6 @@ pub fn Chart.lane_y(self, index: Int) -> F64 {
 // The whole seconds to write along the bottom.
 pub fn Chart.labeled_seconds(self) -> List<Int> {
   last = @length / second
-  spacing = [1, 2, 5].first_where(it => last / it < most_labels) else 10
+  spacing = [1, 2, 5, 10].first_where(it => @x(it * second) - left >= least_label_width) else 20
   List.filled_by(last / spacing + 1, i => i * spacing)
 }

@@ -9,8 +9,18 @@ import ./chart { Chart }
 
 const key_stride = second / 4
 
-live layout = Chart(studio.score)
+var window_width = Window.size().0
+
+// On a phone the chart is drawn narrower, so that its words and dots don't shrink.
+live layout = Chart(studio.score, if @window_width < 520 { 340.0 } else { 600.0 })
 live knot = @layout.thread(studio.score.parts[0])[studio.piece.melody.mark]
+
+task follow_window {
+  loop {
+    await Window.wait_for(["resize"])
+    @window_width = Window.size().0
+  }
+}
 
 pub view Tangle() {
   live marked_note = studio.piece.melody.note_number(studio.piece.melody.mark)
@@ -38,13 +48,13 @@ view Timeline() {
 
   fn scrub(event: PointerEvent) {
     if @is_scrubbing {
-      player.seek(@layout.time_at(event.x * chart.width / event.width))
+      player.seek(@layout.time_at(event.x * @layout.width / event.width))
     }
   }
 
   <svg
     id="tangle"
-    viewBox="0 0 {chart.width} {chart.height}"
+    viewBox="0 0 {@layout.width} {chart.height}"
     tabindex="0"
     role="slider"
     aria-label="Playhead"
@@ -80,7 +90,7 @@ view Guides() {
   <text y={@layout.threads_bottom() + 3.0}>"behind"</text>
   <path
     class="crosshair"
-    d="M{@knot.x} {chart.top}V{chart.bottom}M{chart.left} {@knot.y}H{chart.right}"
+    d="M{@knot.x} {chart.top}V{chart.bottom}M{chart.left} {@knot.y}H{@layout.right()}"
   />
 }
 

@@ -25,16 +25,20 @@ pub view Toolbar() {
     >
       <Icon name={icons.redo_2}/>
     </button>
-    <menus.Menu class="ghost">
-      view label() { <Icon name={icons.music}/>"Pieces" }
+    <menus.Menu class="ghost" aria-label="Pieces">
+      view label() {
+        <Icon name={icons.music}/><span class="wide-only">"Pieces"</span>
+      }
       for example in Example.all {
         <menus.MenuItem aria-label={example.title} on.click={opening.open(example)}>
           <span class="example">{example.title}<small class="muted">{example.summary}</small></span>
         </menus.MenuItem>
       }
     </menus.Menu>
-    <menus.Menu class="ghost">
-      view label() { <Icon name={icons.share}/>"Share" }
+    <menus.Menu class="ghost" aria-label="Share">
+      view label() {
+        <Icon name={icons.share}/><span class="wide-only">"Share"</span>
+      }
       <menus.MenuItem on.click={sharing.copy_link()}>"Copy a link"</menus.MenuItem>
       <menus.MenuItem on.click={sharing.download_sound()}>"Download as sound"</menus.MenuItem>
       <menus.MenuItem on.click={sharing.download_midi()}>"Download as MIDI"</menus.MenuItem>
