@@ -83,6 +83,7 @@ task feed_speaker {
   run while @is_running
 
   loop {
+    // allow(stops-itself): Nothing is left for the task to do once the last pass is over.
     deal_tones()
     await sleep(50ms)
   }

@@ -17,6 +17,9 @@ pub const quickest_pace = 180
 pub type Micros = Int
 pub const second: Micros = 1_000_000
 
+pub const shortest_step = second / 20
+pub const longest_step = 3 * second / 2
+
 pub type Coordinate = Int where 0 <= it <= floor_width
 
 // The beats a minute of a twin who stands in the middle of the room.
@@ -50,7 +53,7 @@ pub fn Spot.size(self) -> Int {
 // How long one step of the melody takes here.
 pub fn Spot.step_time(self, pace: Pace) -> Micros {
   // No corner is so quick that its notes blur into a buzz, or so slow that the music stalls.
-  claim second / 20 <= result <= 3 * second / 2
+  claim shortest_step <= result <= longest_step
 
   60 * second / (pace * steps_per_beat) * @size() / life_size
 }

@@ -2,7 +2,7 @@
 // Times are counted from the first entrance.
 import ./melody { Degree, Melody }
 import ./piece { Piece }
-import ./room { Micros }
+import ./room { Micros, longest_step }
 
 // One step of the melody, as one twin takes it.
 pub data Step { index: Int, note: Degree?, start: Micros, length: Micros }
@@ -17,10 +17,15 @@ pub type Part { pub readonly steps: List<Step> }
   claim every i in 1..@steps.size {
     @steps[i].start == @steps[i - 1].start + @steps[i - 1].length
   }
+  claim every step in @steps {
+    @steps[0].start <= step.start <= @steps[@steps.size - 1].start
+  }
 
 pub data Score { parts: List<Part>, meeting: Micros }
 
 pub fn Score.new(piece: Piece) -> Score {
+  // Every piece has a score, whatever its walks.
+  claim never panics
   claim result.parts.size == piece.twins.size
 
   // The marked note begins at the same instant in all voices.
@@ -34,10 +39,26 @@ pub fn Score.new(piece: Piece) -> Score {
   claim any part in result.parts { part.entrance() == 0 }
 
   curves = List.filled_by(piece.twins.size, i => piece.tempo_curve(i))
-  approaches = curves.map(curve => curve[..piece.melody.mark].sum())
+  approaches = curves.map(curve => time_to_reach(piece.melody.mark, curve))
   meeting = approaches.max() else panic("a piece has twins")
   parts = List.filled_by(curves.size, i => Part(piece.melody, curves[i], meeting - approaches[i]))
   Score { parts, meeting }
+}
+
+// How long after its entrance a twin begins this step.
+fn time_to_reach(step: Int, curve: [Micros]) -> Micros {
+  proved require 0 <= step < curve.size <= melody.most_steps
+  proved require every length in curve { 0 < length <= longest_step }
+  claim result == curve[..step].sum() and 0 <= result <= step * longest_step
+
+  var time = 0
+  for i in 0..step {
+    invariant time == curve[..i].sum() and 0 <= time <= i * longest_step
+
+    time += curve[i]
+  }
+
+  time
 }
 
 spec fn follows(part: Part, melody: Melody, curve: [Micros]) -> Bool {
@@ -47,7 +68,8 @@ spec fn follows(part: Part, melody: Melody, curve: [Micros]) -> Bool {
 }
 
 fn Part.new(melody: Melody, curve: [Micros], entrance: Micros) -> Part {
-  proved require curve.size == melody.steps.size and every length in curve { length > 0 }
+  proved require curve.size == melody.steps.size
+  proved require every length in curve { 0 < length <= longest_step }
   claim follows(result, melody, curve)
   claim every i, step in result.steps { step.start == entrance + curve[..i].sum() }
 
@@ -55,7 +77,7 @@ fn Part.new(melody: Melody, curve: [Micros], entrance: Micros) -> Part {
     steps: List.filled_by(curve.size, index => Step {
       index,
       note: melody.steps[index],
-      start: entrance + curve[..index].sum(),
+      start: entrance + time_to_reach(index, curve),
       length: curve[index],
     }),
   }

@@ -54,6 +54,15 @@ fn notes_between(steps: [Step], from: Micros, until: Micros) -> List<Step> {
   steps.filter(step => step.note is not none and from <= step.start < until)
 }
 
+// No note falls outside the pass.
+pub proof fn a_pass_has_every_note(piece: Piece, index: Int) {
+  require 0 <= index < piece.twins.size
+
+  spec steps = Score(piece).parts[index].steps
+  spec whole = whole_pass(Score(piece))
+  claim notes_between(steps, whole.from, whole.until) == steps.filter(step => step.note is not none)
+}
+
 // However a pass is cut into stretches, no note is lost, doubled or put out of order.
 pub proof fn stretches_join_up(part: Part, from: Micros, cut: Micros, until: Micros) {
   require from <= cut <= until

@@ -58,7 +58,7 @@ pub fn Walk.footprint(self, step: Int, step_count: Int) -> Spot {
 // How long each step takes, which is set by where the twin is in the middle of that step.
 pub fn Walk.tempo_curve(self, step_count: StepCount, pace: Pace) -> List<Micros> {
   claim result.size == step_count
-  claim every time in result { room.second / 20 <= time <= 3 * room.second / 2 }
+  claim every time in result { room.shortest_step <= time <= room.longest_step }
 
   List.filled_by(step_count, step => @spot_at((F64(step) + 0.5) / F64(step_count)).step_time(pace))
 }
