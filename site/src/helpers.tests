@@ -26,12 +26,12 @@ pub Reel is Tape {
 
 fn has_begun(sounding: Sounding) -> Bool { sounding.time < Clock.monotonic_micros() }
 
-pub data FakeSpeaker {}
+pub data FakeSpeaker { latency: Micros = 0 }
 
 pub FakeSpeaker is Speaker {
   fn wake(self) -> Bool { true }
   fn now(self) -> Micros { Clock.monotonic_micros() }
-  fn delay(self) -> Micros { 0 }
+  fn delay(self) -> Micros { @latency }
   fn play(self, tone: Tone, time: Micros) { Tape.add(Sounding { time, tone }) }
   fn hush(self) { Tape.drop_unheard() }
 }

@@ -1,4 +1,4 @@
-import test_tabs { wait }
+import test_tabs { css, wait }
 import ./helpers { FakeSpeaker, Reel, Tape, heard_from, listen, open_trio, pitches }
 import ./rules/twin { Name }
 
@@ -77,4 +77,14 @@ test "a page that keeps stalling still plays every note, and the twins still mee
 
   expect_each_twin_played(tune)
   expect Set.of(Tape.heard().filter(it => it.tone.is_marked).map(it => it.time)).size == 1
+}
+
+test "with slow headphones, the picture waits for the sound"
+    with Speaker = FakeSpeaker { latency: 500_000 } {
+  tab = open_trio()
+  tab.click("Play")
+  listen(2950ms)
+  expect tab.count(css(".spotlight")) == 0
+  listen(250ms)
+  expect tab.count(css(".spotlight")) == 3
 }

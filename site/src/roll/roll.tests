@@ -54,6 +54,8 @@ test "moving the star moves the entrances" {
   tab.click("Meet on note 2")
   expect entrances(tab) == ["0.53 s", "0.38 s", "0.00 s"]
   expect tab.texts(css(".note.marked")) == ["2: D4"]
+  expect tab.attribute(css(".member.twin-bob polygon"), "transform")
+    == "translate(28.6 18) scale(0.6)"
 }
 
 test "the keys write, erase and mark" {
@@ -76,6 +78,7 @@ test "bars, scales and Clear" {
   tab.click("Remove a bar")
   tab.type("Scale", "Minor")
   expect notes(tab) == "1: C4, 2: D4, 4: E♭4, 5: G4, 7: A♭4" and tab.is_visible("Step 8: rest")
+  expect tab.texts(css(".pitches span")).join(" ") == "D5 C5 B♭4 A♭4 G4 F4 E♭4 D4 C4 B♭3 A♭3 G3"
   tab.click("Clear")
   expect notes(tab) == "5: G4" and tab.is_disabled("Clear")
 }

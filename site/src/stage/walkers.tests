@@ -22,3 +22,16 @@ test "twins are dim until they enter, and are all lit as they meet" {
   listen(250ms)
   expect tab.count(css(".spotlight")) == 3 and tab.count(css(".walker.silent")) == 0
 }
+
+// The last note is three quarters of the way from 0, 400 to 600, 1000, which is at 450, 850.
+test "a walking twin is on its star at the meeting" {
+  tab = open_trio()
+  tab.click("Slow down")
+  tab.click("Meet on note 5")
+  for _ in 0..15 { tab.press_in(css("#tangle"), "right") }
+
+  place = "translate(448.9 471.4) scale(1.295)"
+  expect tab.texts(css("#meeting")) == ["They meet on note 5 at 3.75 s."]
+  expect tab.attribute(css(".walker.twin-ada"), "transform") == place
+  expect tab.attribute(css(".trail.twin-ada .star"), "transform") == "{place} scale(1.5)"
+}
