@@ -58,7 +58,7 @@ main { display: grid; grid-template-columns: minmax(0, 1fr); gap: 12px }
 @media (max-width: 760px) {
   .page { padding: 0 10px 76px }
   .page > header { column-gap: 0 }
-  h1 { font-size: 20px }
+  h1 { font-size: clamp(16px, 4.7vw, 26px) }
   .toolbar { --gap: 0 }
   .toasts { --toasts-inset: auto 10px 72px auto }
 
