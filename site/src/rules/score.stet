@@ -52,11 +52,7 @@ fn time_to_reach(step: Int, curve: [Micros]) -> Micros {
   claim result == curve[..step].sum() and 0 <= result <= step * longest_step
 
   var time = 0
-  for i in 0..step {
-    invariant time == curve[..i].sum() and 0 <= time <= i * longest_step
-
-    time += curve[i]
-  }
+  for i in 0..step { time += curve[i] }
 
   time
 }
