@@ -27,7 +27,7 @@ The rules are in site/src/rules, which has no vars or views. Time there is in wh
 
 **The marked note begins at the same instant in all voices.** It's proved that every piece has a marked note and a score, and that in the score this note starts at the same microsecond for every twin, with no tempo curve bent to get it there (melody.stet, score.stet).
 
-**Each twin plays every note once per pass, in order.** It's proved that each twin's part is the whole melody in order, and lies within the pass. A pass is handed to the speaker in stretches, and it's proved that each follows on from the last even if the page stalls, and that cutting a part into stretches loses, doubles and reorders no note (score.stet, pass.stet, tones.stet).
+**Each twin plays every note once per pass, in order.** It's proved that each twin's part is the whole melody in order, and that every note begins within the pass. A pass is handed to the speaker in stretches, and it's proved that each follows on from the last even if the page stalls, and that cutting a part into stretches loses, doubles and reorders no note (score.stet, pass.stet, tones.stet).
 
 **Redrawing one walk changes no other twin's tempo curve.** That's proved (piece.stet). Entrances are never stored, so they're worked out afresh for each change.
 
