@@ -4,6 +4,8 @@ import ./melody { Degree, Melody }
 import ./piece { Piece }
 import ./room { Micros, longest_step }
 
+const longest_part = melody.most_steps * longest_step
+
 // One step of the melody, as one twin takes it.
 pub data Step { index: Int, note: Degree?, start: Micros, length: Micros }
 
@@ -12,7 +14,10 @@ pub fn Step.end(self) -> Micros { @start + @length }
 // One twin's pass through the melody.
 pub type Part { pub readonly steps: List<Step> }
   claim @steps.size > 0
-  claim every step in @steps { step.length > 0 }
+  claim every i, step in @steps { step.index == i }
+  claim every step in @steps {
+    0 < step.length <= longest_step and 0 <= step.start <= 2 * longest_part
+  }
   // Each step begins just as the one before it ends.
   claim every i in 1..@steps.size {
     @steps[i].start == @steps[i - 1].start + @steps[i - 1].length
@@ -66,6 +71,7 @@ spec fn follows(part: Part, melody: Melody, curve: [Micros]) -> Bool {
 fn Part.new(melody: Melody, curve: [Micros], entrance: Micros) -> Part {
   proved require curve.size == melody.steps.size
   proved require every length in curve { 0 < length <= longest_step }
+  proved require 0 <= entrance <= longest_part
   claim follows(result, melody, curve)
   claim every i, step in result.steps { step.start == entrance + curve[..i].sum() }
 
