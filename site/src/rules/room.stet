@@ -41,13 +41,15 @@ pub fn Spot.nearest(point: Vector) -> Spot {
 
 pub fn Spot.point(self) -> Vector { Vector(F64(@x), F64(@y)) }
 
+// How far along the slant this is, from the tiny corner.
+pub fn Spot.depth(self) -> Int { @x + @y }
+
 // This ratio stays close to an exponential, so a stride changes the tempo by about the same
 // musical amount anywhere in the room, and it needs only whole numbers.
 pub fn Spot.size(self) -> Int {
   claim tiniest <= result <= hugest
 
-  depth = @x + @y
-  life_size * (4000 + 3 * depth) / (10_000 - 3 * depth)
+  life_size * (4000 + 3 * @depth()) / (10_000 - 3 * @depth())
 }
 
 // How long one step of the melody takes here.
@@ -63,6 +65,11 @@ pub proof fn the_room_slants_one_way(from: Spot, to: Spot, pace: Pace) {
   require from.x + from.y <= to.x + to.y
   claim from.size() <= to.size()
   claim from.step_time(pace) <= to.step_time(pace)
+
+  // Nor is any part of the floor flat.
+  claim if from.depth() + floor_width / 100 <= to.depth() {
+    from.size() < to.size() and from.step_time(pace) < to.step_time(pace)
+  }
 }
 
 // The beats a minute, to the nearest one, at which a step takes this long.

@@ -59,8 +59,77 @@ pub fn Walk.footprint(self, step: Int, step_count: Int) -> Spot {
 pub fn Walk.tempo_curve(self, step_count: StepCount, pace: Pace) -> List<Micros> {
   claim result.size == step_count
   claim every time in result { room.shortest_step <= time <= room.longest_step }
+  claim every step, time in result { time == @mid_step(step, step_count).step_time(pace) }
 
-  List.filled_by(step_count, step => @spot_at((F64(step) + 0.5) / F64(step_count)).step_time(pace))
+  List.filled_by(step_count, step => @mid_step(step, step_count).step_time(pace))
+}
+
+// Where the twin is in the middle of this step.
+fn Walk.mid_step(self, step: Int, step_count: StepCount) -> Spot {
+  require 0 <= step < step_count
+
+  // It's on the right leg of the walk, and rounding takes it no further along the slant than that.
+  spec from = @spots[leg_under(step, step_count)]
+  spec to = @spots[leg_under(step, step_count) + 1]
+  claim is_between(result.x, from.x, to.x) and is_between(result.y, from.y, to.y)
+  claim is_between(result.depth(), from.depth(), to.depth())
+
+  half_steps = 2 * step_count
+  progress = (2 * step + 1) * leg_count
+  leg = progress / half_steps
+  part_way(@spots[leg], @spots[leg + 1], progress % half_steps, half_steps)
+}
+
+spec fn leg_under(step: Int, step_count: StepCount) -> Int {
+  (step * leg_count + leg_count / 2) / step_count
+}
+
+spec fn is_between(number: Int, one: Int, other: Int) -> Bool {
+  one <= number <= other or other <= number <= one
+}
+
+// The spot that's `part` out of `whole` of the way. A tie rounds x up and y down, since rounding
+// both alike would make the tempo waver on a walk across the slant.
+fn part_way(from: Spot, to: Spot, part: Int, whole: Int) -> Spot {
+  require 0 <= part < whole <= 2 * melody.most_steps
+  claim is_between(result.x, from.x, to.x) and is_between(result.y, from.y, to.y)
+  claim is_between(result.depth(), from.depth(), to.depth())
+
+  Spot {
+    x: (from.x * (whole - part) + to.x * part + whole / 2) / whole,
+    y: (from.y * (whole - part) + to.y * part + (whole - 1) / 2) / whole,
+  }
+}
+
+// A walk that heads for the huge corner never speeds up, and one that heads for the tiny corner
+// never slows down.
+pub proof fn the_tempo_follows_the_walk(walk: Walk, step: Int, step_count: StepCount, pace: Pace) {
+  require 0 < step < step_count
+
+  spec spots = walk.spots
+  spec curve = walk.tempo_curve(step_count, pace)
+  spec goes_deeper = every i in 1..spots.size { spots[i - 1].depth() <= spots[i].depth() }
+  spec comes_back = every i in 1..spots.size { spots[i - 1].depth() >= spots[i].depth() }
+  claim if goes_deeper { curve[step - 1] <= curve[step] }
+  claim if comes_back { curve[step - 1] >= curve[step] }
+
+  spec before = walk.mid_step(step - 1, step_count)
+  spec now = walk.mid_step(step, step_count)
+  prove leg_under(step - 1, step_count) < leg_under(step, step_count)
+  prove if goes_deeper {
+    every j, spot in spots {
+      every i in 0..j { spots[i].depth() <= spot.depth() }
+    }
+  }
+
+  prove if comes_back {
+    every j, spot in spots {
+      every i in 0..j { spots[i].depth() >= spot.depth() }
+    }
+  }
+
+  if before.depth() <= now.depth() { room.the_room_slants_one_way(before, now, pace) }
+  if now.depth() <= before.depth() { room.the_room_slants_one_way(now, before, pace) }
 }
 
 pub fn Walk.reversed(self) -> Walk { Walk { spots: @spots.reversed() } }
