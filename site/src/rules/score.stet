@@ -15,9 +15,9 @@ pub fn Step.end(self) -> Micros { @start + @length }
 pub type Part { pub readonly steps: List<Step> }
   claim @steps.size > 0
   claim every i, step in @steps { step.index == i }
-  claim every step in @steps {
-    0 < step.length <= longest_step and 0 <= step.start <= 2 * longest_part
-  }
+  claim every step in @steps { 0 < step.length <= longest_step }
+  // Nobody would have had to enter before the pass begins.
+  claim every step in @steps { 0 <= step.start <= 2 * longest_part }
   // Each step begins just as the one before it ends.
   claim every i in 1..@steps.size {
     @steps[i].start == @steps[i - 1].start + @steps[i - 1].length
@@ -31,6 +31,7 @@ pub data Score { parts: List<Part>, meeting: Micros }
 pub fn Score.new(piece: Piece) -> Score {
   // Every piece has a score, whatever its walks.
   claim never panics
+  claim terminates
   claim result.parts.size == piece.twins.size
 
   // The marked note begins at the same instant in all voices.
@@ -39,8 +40,7 @@ pub fn Score.new(piece: Piece) -> Score {
   // Each twin has the whole melody, and no tempo curve is bent to make them meet.
   claim every i, part in result.parts { follows(part, piece.melody, piece.tempo_curve(i)) }
 
-  // Nobody would have had to enter before the pass begins, and it doesn't begin with a wait.
-  claim every part in result.parts { part.entrance() >= 0 }
+  // The pass doesn't begin with a wait.
   claim any part in result.parts { part.entrance() == 0 }
 
   curves = List.filled_by(piece.twins.size, i => piece.tempo_curve(i))
