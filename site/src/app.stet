@@ -4,6 +4,7 @@ import widgets/tooltips
 import ./cast/cast { Cast }
 import ./keys
 import ./roll/roll { Roll }
+import ./rules/piece { Piece }
 import ./sound/speaker { BrowserSpeaker, Speaker }
 import ./stage/stage { Stage }
 import ./studio
@@ -12,6 +13,9 @@ import ./toolbar/toolbar { Toolbar }
 import ./toolbar/transport { Transport }
 
 with Speaker = BrowserSpeaker {}
+
+// A walk is only ever redrawn by these two, which leave the other twins alone.
+claim never uses Piece.redraw except [studio.set_walk, studio.draft_walk]
 
 view Page() {
   <div class="page dark" on.keydown={keys.press(event)}>

@@ -2,6 +2,7 @@
 import json
 import test_tabs { BrowserTab, css, open_blank_tab, wait }
 import ./rules/fixtures { trio }
+import ./rules/piece { Piece }
 import ./rules/room { Micros }
 import ./rules/tones { Tone }
 import ./rules/twin { Name }
@@ -56,6 +57,14 @@ pub fn open_trio() -> BrowserTab {
   tab.visit("/")
   tab.set_frame_rate(20)
   tab
+}
+
+// The trio was saved with a new walk for the twin at `index`, and no other change.
+pub fn expect_only_redrawn(tab: BrowserTab, index: Int) {
+  saved = json.try_decode<Piece>(tab.stored(:local, "piece") else "") else panic("nothing is saved")
+  var restored = copy saved
+  restored.redraw(index, trio().twins[index].walk)
+  expect saved != trio() and restored == trio()
 }
 
 pub fn entrances(tab: BrowserTab) -> List<Text> { tab.texts(css(".member .entrance b")) }

@@ -2,9 +2,10 @@
 import storage
 import extra/undo
 import ./rules/examples { Example }
-import ./rules/piece { Piece }
+import ./rules/piece { Piece, is_redrawn }
 import ./rules/score { Score }
 import ./rules/twin { Name }
+import ./rules/walk { Walk }
 
 pub type Surface = floor | melody
 
@@ -44,6 +45,14 @@ pub fn change(make_change: fn(edit Piece)) {
   keep(changed)
 }
 
+// Gives the chosen twin a new walk.
+pub fn set_walk(walk: Walk) {
+  claim keep.calls.size == 1
+  claim before keep(changed) { is_redrawn(old @saved.value, changed, old @chosen, walk) }
+
+  change(changed => changed.redraw(@chosen, walk))
+}
+
 pub fn undo_change() {
   if @drag is not none { return cancel_drag() }
   var restored = copy @saved.value
@@ -68,6 +77,8 @@ pub fn may_drag(event: PointerEvent) -> Bool {
 }
 
 pub fn begin_drag(surface: Surface, event: PointerEvent) {
+  claim @drag?.draft == old @saved.value
+
   @drag = Drag { surface, pointer: event.id, draft: @saved.value }
 }
 
@@ -79,7 +90,19 @@ pub fn change_draft(make_change: fn(edit Piece)) {
   if edit @drag is some(drag) { make_change(edit drag.draft) }
 }
 
+// Gives the chosen twin a new walk in the draft.
+pub fn draft_walk(walk: Walk) {
+  claim if old @drag is some(was) {
+    @drag is some(now) and is_redrawn(was.draft, now.draft, old @chosen, walk)
+  }
+
+  index = @chosen
+  change_draft(draft => draft.redraw(index, walk))
+}
+
 pub fn finish_drag() {
+  claim before keep(changed) { old @drag?.draft == changed }
+
   if @drag is some(drag) { keep(drag.draft) }
 }
 

@@ -1,6 +1,7 @@
 import test_tabs { BrowserTab, css }
 import ../helpers {
-  FakeSpeaker, Reel, Tape, entrances, heard_from, listen, open_trio, pitches, tempos,
+  FakeSpeaker, Reel, Tape, entrances, expect_only_redrawn, heard_from, listen, open_trio, pitches,
+  tempos,
 }
 import ../sound/speaker { Speaker }
 
@@ -36,6 +37,19 @@ test "changing one walk moves the entrances, and leaves the other curves alone" 
     tab.click(label)
     expect curve(tab, "eve") != last_curve
     expect [curve(tab, "ada"), curve(tab, "bob")] == before
+  }
+}
+
+test "each button for a walk changes the chosen twin's, and nothing more" {
+  tab = open_trio()
+  (index, name) = each((0, "ada"), (1, "bob"), (2, "eve"))
+  tab.click(css(".member.twin-{name}"))
+  for label in [
+    "Stand still", "Speed up", "Slow down", "Sway", "Spiral", "Quicker", "Slower", "Wander",
+    "Reverse",
+  ] {
+    tab.click(label)
+    expect_only_redrawn(tab, index)
   }
 }
 

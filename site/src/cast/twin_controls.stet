@@ -2,7 +2,7 @@
 import icons { Icon }
 import random
 import ../rules/routes { Route }
-import ../rules/twin { Instrument, Register }
+import ../rules/twin { Instrument, Register, Twin }
 import ../rules/walk { Walk }
 import ../studio
 
@@ -40,29 +40,35 @@ pub view TwinControls() {
       </button>
     </div>
     <h3>"{twin.name.label}’s walk"</h3>
-    <div class="row">
-      for route in Route.all {
-        <button class="small" on.click={set_walk(route.walk(twin.name))}>{route.label}</button>
-      }
-    </div>
-    <div class="row">
-      <button class="ghost small" on.click={set_walk(twin.walk.shifted(-nudge))}>
-        <Icon name={icons.rabbit}/>"Quicker"
-      </button>
-      <button class="ghost small" on.click={set_walk(twin.walk.shifted(nudge))}>
-        <Icon name={icons.turtle}/>"Slower"
-      </button>
-      <button class="ghost small" on.click={set_walk(twin.walk.reversed())}>
-        <Icon name={icons.arrow_left_right}/>"Reverse"
-      </button>
-      <button class="ghost small" on.click={set_walk(random_walk())}>
-        <Icon name={icons.dices}/>"Wander"
-      </button>
-    </div>
+    <WalkButtons twin={twin}/>
   </div>
 }
 
-fn set_walk(walk: Walk) { studio.change(piece => piece.redraw(studio.chosen, walk)) }
+view WalkButtons(twin: Twin) {
+  // No button here changes the piece, except by redrawing the chosen twin's walk.
+  claim never uses studio.keep except [studio.set_walk]
+  claim never uses studio.choose
+
+  <div class="row">
+    for route in Route.all {
+      <button class="small" on.click={studio.set_walk(route.walk(twin.name))}>{route.label}</button>
+    }
+  </div>
+  <div class="row">
+    <button class="ghost small" on.click={studio.set_walk(twin.walk.shifted(-nudge))}>
+      <Icon name={icons.rabbit}/>"Quicker"
+    </button>
+    <button class="ghost small" on.click={studio.set_walk(twin.walk.shifted(nudge))}>
+      <Icon name={icons.turtle}/>"Slower"
+    </button>
+    <button class="ghost small" on.click={studio.set_walk(twin.walk.reversed())}>
+      <Icon name={icons.arrow_left_right}/>"Reverse"
+    </button>
+    <button class="ghost small" on.click={studio.set_walk(random_walk())}>
+      <Icon name={icons.dices}/>"Wander"
+    </button>
+  </div>
+}
 
 pub fn random_walk() -> Walk {
   var rng = random.new(Random.below(1 << 30))

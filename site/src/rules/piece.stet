@@ -41,13 +41,22 @@ pub fn Piece.tempo_curve(self, index: Int) -> List<Micros> {
 
 pub fn Piece.redraw(edit self, index: Int, walk: Walk) {
   require 0 <= index < @twins.size
-  claim @twins.size == old @twins.size and @twins[index].walk == walk
-  claim @melody == old @melody
-  claim every other in 0..@twins.size {
-    other == index or @tempo_curve(other) == (old self).tempo_curve(other)
-  }
+  claim is_redrawn(old self, self, index, walk)
 
   @twins[index].walk = walk
+}
+
+// One twin has a new walk, and nothing else has changed, least of all another twin's tempo curve.
+pub spec fn is_redrawn(was: Piece, now: Piece, index: Int, walk: Walk) -> Bool {
+  (now.melody, now.scale, now.pace) == (was.melody, was.scale, was.pace)
+    and now.twins.size == was.twins.size
+    and every i, twin in was.twins {
+      if i == index {
+        now.twins[i] == Twin { ..twin, walk }
+      } else {
+        now.twins[i] == twin and now.tempo_curve(i) == was.tempo_curve(i)
+      }
+    }
 }
 
 pub fn Piece.set_instrument(edit self, index: Int, instrument: Instrument) {

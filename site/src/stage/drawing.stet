@@ -24,6 +24,9 @@ pub live tip: Spot? = if studio.is_drawing_walk { @pen?.stroke.tip } else { none
 pub fn grab(name: Name, feet: Spot) { @grabbed = (name, feet) }
 
 pub fn press(event: PointerEvent) {
+  claim never uses studio.keep
+  claim never uses studio.change_draft
+
   held = @grabbed.take()
   if not studio.may_drag(event) { return }
   point = in_picture(event)
@@ -35,6 +38,11 @@ pub fn press(event: PointerEvent) {
 }
 
 pub fn move(event: PointerEvent) {
+  // All that a move can do to the piece is redraw, in the draft, the twin that the press chose.
+  claim never uses studio.change_draft except [studio.draft_walk]
+  claim never uses studio.keep
+  claim never uses studio.choose
+
   if not studio.is_dragging(:floor, event) { return }
   var moved = @pen else return
   if not moved.has_moved and moved.pressed_at.distance_to(Vector(event.x, event.y)) < click_slack {
@@ -43,8 +51,7 @@ pub fn move(event: PointerEvent) {
 
   moved.has_moved = true
   moved.stroke.extend(spot_under(in_picture(event) + moved.grip))
-  index = studio.chosen
-  studio.change_draft(piece => piece.redraw(index, moved.stroke.walk()))
+  studio.draft_walk(moved.stroke.walk())
   @pen = moved
 }
 

@@ -1,5 +1,7 @@
-import test_tabs { BrowserTab, css }
-import ../helpers { FakeSpeaker, Reel, Tape, entrances, listen, open_trio, pitches, tempos }
+import test_tabs { BrowserTab, css, open_tab }
+import ../helpers {
+  FakeSpeaker, Reel, Tape, entrances, expect_only_redrawn, listen, open_trio, pitches, tempos,
+}
 import ../sound/speaker { Speaker }
 
 with test_tabs, Tape = Reel {}, Speaker = FakeSpeaker {}
@@ -37,6 +39,28 @@ test "a twin who's led by the head sets off from where its feet are" {
   tab.point_at(picture(), 1100.0, 600.0)
   tab.pointer_up()
   expect tempos(tab) == ["300 bpm", "51–114 bpm", "48 bpm"]
+}
+
+test "drawing changes the walk of the twin who's led, or else the chosen one's, and nothing more" {
+  tab = open_trio()
+  tab.click(css(".member.twin-eve"))
+  (x, y, index) = each((205.0, 210.0, 0), (494.0, 340.0, 1), (300.0, 450.0, 2))
+  tab.point_at(picture(), x, y)
+  tab.pointer_down()
+  tab.point_at(picture(), 700.0, 350.0)
+  tab.point_at(picture(), 600.0, 480.0)
+  tab.pointer_up()
+  expect_only_redrawn(tab, index)
+}
+
+test "a walk that's half drawn can't undo one that another tab has just changed" {
+  tab = open_trio()
+  other = open_tab("/")
+  drag_across(tab)
+  other.click(css(".member.twin-eve"))
+  other.click("Sway")
+  tab.pointer_up()
+  expect_only_redrawn(tab, 2)
 }
 
 test "a twin is still held after it has passed behind another" {
