@@ -3,6 +3,7 @@ import widgets/toasts
 import widgets/tooltips
 import ./cast/cast { Cast }
 import ./keys
+import ./player
 import ./roll/roll { Roll }
 import ./rules/piece { Piece }
 import ./sound/speaker { BrowserSpeaker, Speaker }
@@ -16,6 +17,9 @@ with Speaker = BrowserSpeaker {}
 
 // A walk is only ever redrawn by these two, which leave the other twins alone.
 claim never uses Piece.redraw except [studio.set_walk, studio.draft_walk]
+
+// The page plays nothing but the pass, and the single notes that are tried out.
+claim never uses Speaker.play except [player.play_stretch, player.audition]
 
 view Page() {
   <div class="page dark" on.keydown={keys.press(event)}>

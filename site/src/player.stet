@@ -2,8 +2,10 @@
 import widgets/toasts
 import ./rules/melody { Degree }
 import ./rules/pass { Pass }
+import ./rules/piece { Piece }
 import ./rules/room { Micros, second }
-import ./rules/tones { Tone }
+import ./rules/score { Score }
+import ./rules/tones { Stretch, Tone }
 import ./sound/speaker { Speaker }
 import ./studio
 
@@ -95,16 +97,32 @@ fn deal_tones() {
 
   // A hidden tab's timers may run only once a second.
   lookahead = if Window.is_visible() { 2 * second / 5 } else { 2 * second }
-  stretch = pass.deal(now, lookahead)
-  for tone in tones.of_all_twins(studio.piece, studio.score, stretch) {
-    Speaker.play(tone, pass.origin + tone.start)
-  }
-
+  play_stretch(studio.piece, studio.score, edit pass, now, lookahead)
   @current_pass = pass
   if pass.position(now) >= studio.score.length() + rest_between_passes {
     @current_pass = none
     @position = 0
     @is_playing = @is_repeating
+  }
+}
+
+fn play_stretch(piece: Piece, score: Score, edit pass: Pass, now: Micros, lookahead: Micros) {
+  require score.parts.size == piece.twins.size
+
+  // The speaker is asked for just the tones of the next stretch, each once. They're all moved by
+  // the same amount, so those that begin together in the score still do.
+  claim identical(
+    Speaker.play.calls.map(call => call.args.tone),
+    tones.of_all_twins(piece, score, Stretch {
+      from: old pass.dealt_until,
+      until: pass.dealt_until,
+    }),
+  )
+  claim every call in Speaker.play.calls { call.args.time == pass.origin + call.args.tone.start }
+
+  stretch = pass.deal(now, lookahead)
+  for tone in tones.of_all_twins(piece, score, stretch) {
+    Speaker.play(tone, pass.origin + tone.start)
   }
 }
 

@@ -52,6 +52,10 @@ fn output_delay() -> Micros {
 }
 
 fn play_tone(tone: Tone, time: Micros) {
+  // Once it's awake, the speaker passes each tone on to the synthesizer, once and unchanged.
+  claim old @voices is none or synth.play_dry(tone: tone, time: time) called
+  claim synth.play_dry.calls.size <= 1
+
   if @voices is some(voices) { voices.play(tone, time) }
 }
 
