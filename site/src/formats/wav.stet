@@ -37,3 +37,10 @@ fn quantize(sample: F32) -> u16 {
 }
 
 expect encode([1.0, 0.0], [-2.0, 0.5])[40..] == [8, 0, 0, 0, 0xFF, 0x7F, 0x01, 0x80, 0, 0, 0, 0x40]
+
+test "the header says that it's 16-bit stereo, at 44,100 frames a second" {
+  file = encode([0.0], [0.0])
+  expect file[..4] == "RIFF" and file[8..16] == "WAVEfmt " and file[36..40] == "data"
+  expect [4, 16, 24, 28].map(at => file.le32(at)) == [40, 16, 44_100, 176_400]
+  expect [20, 22, 32, 34].map(at => file.le16(at)) == [1, 2, 4, 16]
+}

@@ -7,16 +7,21 @@ import ../rules/twin { Instrument }
 
 with test_tabs
 
-// The samples of the left channel, from -1 to 1.
-fn download(piece: Piece) -> List<F64> {
-  tab = open_blank_tab()
+type Channel = left | right
+
+// The samples of one channel, from -1 to 1.
+fn download(piece: Piece, channel: Channel = :left) -> List<F64> {
+  tab = open_blank_tab(browser: channel.name)
   tab.store(:local, "piece", json.encode(piece))
   tab.visit("/")
   tab.click("Share")
   tab.click("Download as sound")
   expect becomes_true(60s, () => tab.downloads().size == 1)
   data = tab.downloads()[0].body[44..]
-  List.filled_by(data.size / 4, i => F64(i16.wrap(data.le16(4 * i) else 0)) / 32_767.0)
+  List.filled_by(
+    data.size / 4,
+    i => F64(i16.wrap(data.le16(4 * i + 2 * Int(channel)) else 0)) / 32_767.0,
+  )
 }
 
 // How strong a frequency is in the 80 ms from this time in the score.
@@ -39,6 +44,30 @@ test "three octaves of G begin at the meeting" {
   for hertz in [196.0, 392.0, 784.0] {
     expect strength(samples, hertz, 2.51) > 5.0 * strength(samples, hertz, 2.42)
   }
+}
+
+// The trio's fifteen notes fill one batch and most of another.
+test "every note of every twin is heard to begin, at its pitch and its time" {
+  set_time_limit(120s)
+  samples = download(trio())
+  expect samples[..22_050].all(sample => sample == 0.0)
+  for (octave, times) in [
+    (2.0, [2.1, 2.2, 2.4, 2.5, 2.7]),
+    (1.0, [1.5, 1.75, 2.25, 2.5, 3.0]),
+    (0.5, [0.0, 0.625, 1.875, 2.5, 3.75]),
+  ] {
+    for i, hertz in [261.6, 293.7, 329.6, 392.0, 440.0] {
+      before = strength(samples, octave * hertz, times[i] - 0.08)
+      expect strength(samples, octave * hertz, times[i] + 0.01) > 3.0 * before
+    }
+  }
+}
+
+// Eve, who's by the right wall, has the first note to herself.
+test "a twin is heard from its own side of the room" {
+  set_time_limit(120s)
+  (left, right) = (download(trio(), channel: :left), download(trio(), channel: :right))
+  expect strength(right, 130.8, 0.0) > 2.0 * strength(left, 130.8, 0.0)
 }
 
 test "six twins in unison against one wall are loud, but don't clip" {
