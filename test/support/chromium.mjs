@@ -1,0 +1,134 @@
+// Opens the built site in Chromium, for what a page test can't do, which is hear the live speaker.
+import { spawn } from "node:child_process"
+import { once } from "node:events"
+import { mkdtemp, readFile, rm } from "node:fs/promises"
+import { createServer } from "node:http"
+import { tmpdir } from "node:os"
+import { extname, join } from "node:path"
+
+const contentTypes = { ".html": "text/html", ".js": "text/javascript", ".svg": "image/svg+xml" }
+const timeLimitMs = 120_000
+
+const standingAt = place => ({ spots: Array(49).fill({ x: place, y: place }) })
+
+// The trio of site/src/rules/fixtures.tests, which has a table of its times.
+const trio = {
+  melody: { steps: [3, 4, null, 5, 7, null, 8, null], mark: 4 },
+  scale: "major",
+  pace: 120,
+  twins: [
+    { name: "ada", walk: standingAt(0), instrument: "music_box", register: "high" },
+    { name: "bob", walk: standingAt(500), instrument: "marimba", register: "middle" },
+    { name: "eve", walk: standingAt(1000), instrument: "harp", register: "low" },
+  ],
+}
+
+// Gives `steps` a tab on the trio, in a new browser. `prepare` runs in the tab before the page does.
+export async function withTrio(prepare, steps) {
+  const server = createServer(serveSite).listen(0, "127.0.0.1")
+  await once(server, "listening")
+  const profile = await mkdtemp(join(tmpdir(), "twins-"))
+  const browser = launch(profile)
+  const closed = new Promise(resolve => browser.on("close", resolve))
+  try {
+    const tab = await newTab(connect(browser))
+    const source = `localStorage.piece = '${JSON.stringify(trio)}'; (${prepare})()`
+    await tab.send("Page.enable")
+    await tab.send("Page.addScriptToEvaluateOnNewDocument", { source })
+    await tab.send("Page.navigate", { url: `http://127.0.0.1:${server.address().port}/` })
+    await tab.until(() => document.querySelectorAll(".walker").length == 3)
+    return await steps(tab)
+  } finally {
+    browser.kill()
+    await closed
+    server.close()
+    await rm(profile, { recursive: true, force: true, maxRetries: 10 })
+  }
+}
+
+async function serveSite(request, response) {
+  const { pathname } = new URL(request.url, "http://127.0.0.1")
+  const file = join(process.env.SITE, pathname == "/" ? "index.html" : pathname)
+  const body = await readFile(file).catch(() => null)
+  response.writeHead(body ? 200 : 404, { "content-type": contentTypes[extname(file)] ?? "" })
+  response.end(body)
+}
+
+function launch(profile) {
+  const flags = [
+    "--headless",
+    "--remote-debugging-pipe",
+    `--user-data-dir=${profile}`,
+    "--window-size=1280,1200",
+    "--disable-background-networking",
+    "--mute-audio",
+    "--autoplay-policy=document-user-activation-required",
+  ]
+  if (process.env.STET_NO_BROWSER_SANDBOX) flags.push("--no-sandbox")
+
+  return spawn(process.env.CHROME_PATH || "chromium", flags, {
+    stdio: ["ignore", "ignore", "ignore", "pipe", "pipe"],
+    timeout: timeLimitMs,
+  })
+}
+
+// Gives a function that sends a DevTools command, and waits for its answer.
+function connect(browser) {
+  const [, , , commands, answers] = browser.stdio
+  const waiting = new Map()
+  const ended = once(browser, "close").then(() => ({ error: { message: "Chromium has ended" } }))
+  let unread = ""
+  answers.setEncoding("utf8").on("data", text => {
+    const messages = (unread + text).split("\0")
+    unread = messages.pop()
+    for (const answer of messages.map(it => JSON.parse(it))) waiting.get(answer.id)?.(answer)
+  })
+
+  return async (method, params = {}, sessionId) => {
+    const id = waiting.size + 1
+    const answer = new Promise(resolve => waiting.set(id, resolve))
+    commands.write(JSON.stringify({ id, method, params, sessionId }) + "\0")
+    const { result, error } = await Promise.race([answer, ended])
+    if (error) throw new Error(`${method}: ${error.message}`)
+    return result
+  }
+}
+
+async function newTab(command) {
+  const { targetId } = await command("Target.createTarget", { url: "about:blank" })
+  const { sessionId } = await command("Target.attachToTarget", { targetId, flatten: true })
+  const send = (method, params) => command(method, params, sessionId)
+
+  // Calls a function in the page. The browser doesn't take that for a person's gesture.
+  async function run(inPage, ...args) {
+    const { result, exceptionDetails } = await send("Runtime.evaluate", {
+      expression: `(${inPage})(...${JSON.stringify(args)})`,
+      awaitPromise: true,
+      returnByValue: true,
+    })
+    if (exceptionDetails) throw new Error(result.description)
+    return result.value
+  }
+
+  async function until(condition) {
+    const deadline = Date.now() + 30_000
+    while (!(await run(condition))) {
+      if (Date.now() > deadline) throw new Error(`This never came true: ${condition}`)
+      await new Promise(resolve => setTimeout(resolve, 20))
+    }
+  }
+
+  // `across` and `down` are fractions of the element's width and height.
+  async function pointIn(selector, across = 0.5, down = 0.5) {
+    const box = await run(it => document.querySelector(it).getBoundingClientRect().toJSON(), selector)
+    return { x: box.x + box.width * across, y: box.y + box.height * down }
+  }
+
+  async function click(selector) {
+    const press = { ...(await pointIn(selector)), button: "left", clickCount: 1 }
+    await send("Input.dispatchMouseEvent", { type: "mousePressed", ...press })
+    await send("Input.dispatchMouseEvent", { type: "mouseReleased", ...press })
+  }
+
+  return { send, run, until, pointIn, click }
+}
