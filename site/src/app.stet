@@ -22,7 +22,12 @@ claim never uses Piece.redraw except [studio.set_walk, studio.draft_walk]
 claim never uses Speaker.play except [player.play_stretch, player.audition]
 
 view Page() {
-  <div class="page dark" on.keydown={keys.press(event)}>
+  <div
+    class="page dark"
+    on.keydown={keys.press(event)}
+    on.pointerup={player.lift_finger()}
+    on.pointercancel={player.cancel_audition()}
+  >
     <header>
       <h1>"Twins in a " <em>"Slanted"</em> " Room"</h1>
       <Transport/>

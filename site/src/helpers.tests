@@ -31,6 +31,7 @@ pub data FakeSpeaker { latency: Micros = 0 }
 
 pub FakeSpeaker is Speaker {
   fn wake(self) -> Bool { true }
+  fn is_awake(self) -> Bool { true }
   fn now(self) -> Micros { Clock.monotonic_micros() }
   fn delay(self) -> Micros { @latency }
   fn play(self, tone: Tone, time: Micros) { Tape.add(Sounding { time, tone }) }

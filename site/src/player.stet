@@ -29,6 +29,7 @@ pub fn play() {
     return toasts.show("This browser can't make sound.", kind: :error)
   }
 
+  cancel_audition()
   if @position >= studio.score.length() { seek(0) }
   @is_playing = true
 }
@@ -55,11 +56,14 @@ pub fn seek(time: Micros) {
   @position = time.clamp(0, studio.score.length())
 }
 
-// Sounds one note now, in the chosen twin's voice.
-pub fn audition(degree: Degree, length: Micros) {
-  if not Speaker.wake() { return }
+// Sounds one note in the chosen twin's voice, as soon as the browser allows.
+pub action audition(degree: Degree, length: Micros) {
+  restart if running
 
-  // Until the browser allows sound its clock stands still, and notes would pile up on one instant.
+  if not Speaker.wake() { return }
+  while not Speaker.is_awake() { await sleep(20ms) }
+
+  // The speaker's clock moves in jumps, and a quick sweep would pile notes up on one instant.
   now = Speaker.now()
   if @last_audition == now { return }
   @last_audition = now
@@ -71,6 +75,13 @@ pub fn audition(degree: Degree, length: Micros) {
     now + second / 50,
   )
 }
+
+// A finger going down doesn't allow sound, so the first touch's note waits until it's lifted.
+pub fn lift_finger() {
+  if audition.running { _ = Speaker.wake() }
+}
+
+pub fn cancel_audition() { audition.stop() }
 
 live timetable = studio.score.parts.map(part => part.steps.map(step => step.start))
 

@@ -8,6 +8,9 @@ pub port Speaker {
   // A browser allows sound only after a click or a key press, so a handler has to call this first.
   // It gives false if there's no way to make sound.
   wake() -> Bool
+
+  // Whether the browser has let sound begin. Until then the clock stands still.
+  is_awake() -> Bool
   now() -> Micros
 
   // How long sound takes to come out, which is noticeable with wireless headphones.
@@ -23,6 +26,7 @@ pub data BrowserSpeaker {}
 
 pub BrowserSpeaker is Speaker {
   fn wake(self) -> Bool { wake_context() }
+  fn is_awake(self) -> Bool { is_context_running() }
   fn now(self) -> Micros { context_time() }
   fn delay(self) -> Micros { output_delay() }
   fn play(self, tone: Tone, time: Micros) { play_tone(tone, time) }
@@ -43,6 +47,8 @@ action resume(audio: AudioContext) {
 
   await audio.resume()
 }
+
+fn is_context_running() -> Bool { @context?.state == :running }
 
 fn context_time() -> Micros { micros(@context?.current_time else 0.0) }
 
