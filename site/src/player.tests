@@ -88,3 +88,42 @@ test "with slow headphones, the picture waits for the sound"
   listen(250ms)
   expect tab.count(css(".spotlight")) == 3
 }
+
+test "hiding, stalling, a new voice and a pause, all near the meeting, lose no note" {
+  tab = open_trio()
+  tab.click("Repeat")
+  tab.click("Play")
+  listen(each(1500ms, 2000ms, 2090ms))
+  tab.hide()
+  listen(50ms)
+  tab.show()
+  wait(360ms)
+  tab.type("Instrument", "Flute")
+  listen(50ms)
+  tab.click("Pause")
+  tab.click("Play")
+  listen(5s)
+  expect_each_twin_played(tune)
+  expect Set.of(Tape.heard().filter(it => it.tone.is_marked).map(it => it.time)).size == 1
+}
+
+test "undoing a new walk begins the pass again too" {
+  tab = open_trio()
+  tab.click(css(".member.twin-eve"))
+  tab.click("Stand still")
+  tab.click("Play")
+  listen(400ms)
+  tab.click("Undo")
+  listen(5s)
+  expect pitches(:bob) == [60, 62] + tune
+}
+
+test "a note that the browser holds back sounds once it may, unless Play has been pressed" {
+  tab = open_trio()
+  for _ in 0..3 { Speaker.is_awake.answer_next(false) }
+  tab.press_in(css("#grid"), "up")
+  is_played = each(false, true)
+  if is_played { tab.click("Play") }
+  listen(500ms)
+  expect pitches(:ada) == if is_played { [] } else { [74] }
+}
