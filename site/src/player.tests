@@ -39,6 +39,16 @@ test "the piece repeats, even in a hidden tab" {
   expect_each_twin_played(tune + tune)
 }
 
+test "a hidden tab that wakes only once a second keeps the rhythm" {
+  tab = open_trio()
+  tab.click("Play")
+  tab.hide()
+  listen(100ms)
+  for _ in 0..5 { wait(1s) }
+
+  expect milliseconds(:eve) == [0, 625, 1875, 2500, 3750]
+}
+
 test "pausing over and over loses and doubles nothing" {
   tab = open_trio()
   for _ in 0..12 {
@@ -90,6 +100,7 @@ test "with slow headphones, the picture waits for the sound"
 }
 
 test "hiding, stalling, a new voice and a pause, all near the meeting, lose no note" {
+  set_time_limit(120s)
   tab = open_trio()
   tab.click("Repeat")
   tab.click("Play")

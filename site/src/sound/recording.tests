@@ -63,6 +63,23 @@ test "every note of every twin is heard to begin, at its pitch and its time" {
   }
 }
 
+// The melody's one note, a G, is held from 1 s to 2 s.
+test "a note speaks at once, lasts for as long as it's held, and then stops" {
+  set_time_limit(120s)
+  var piece = trio()
+  piece.melody.clear()
+  for i in 0..3 {
+    piece.redraw(i, standing_at(500, 500))
+    piece.set_instrument(i, :flute)
+  }
+
+  samples = download(piece)
+  at_first = strength(samples, 196.0, 1.03)
+  expect at_first > strength(samples, 196.0, 1.3)
+  expect strength(samples, 196.0, 1.9) > at_first / 2.0
+  expect strength(samples, 196.0, 2.5) < at_first / 10.0
+}
+
 // Eve, who's by the right wall, has the first note to herself.
 test "a twin is heard from its own side of the room" {
   set_time_limit(120s)
