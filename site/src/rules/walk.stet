@@ -115,19 +115,9 @@ pub proof fn the_tempo_follows_the_walk(walk: Walk, step: Int, step_count: StepC
 
   spec before = walk.mid_step(step - 1, step_count)
   spec now = walk.mid_step(step, step_count)
+
+  // There are no more steps than legs, so a spot of the walk lies between these two.
   prove leg_under(step - 1, step_count) < leg_under(step, step_count)
-  prove if goes_deeper {
-    every j, spot in spots {
-      every i in 0..j { spots[i].depth() <= spot.depth() }
-    }
-  }
-
-  prove if comes_back {
-    every j, spot in spots {
-      every i in 0..j { spots[i].depth() >= spot.depth() }
-    }
-  }
-
   if before.depth() <= now.depth() { room.the_room_slants_one_way(before, now, pace) }
   if now.depth() <= before.depth() { room.the_room_slants_one_way(now, before, pace) }
 }
