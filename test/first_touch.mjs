@@ -29,7 +29,8 @@ function watchSpeaker() {
 async function touch(tab, selector, ...points) {
   for (const [i, point] of points.entries()) {
     const touchPoints = [await tab.pointIn(selector, ...point)]
-    await tab.send("Input.dispatchTouchEvent", { type: i ? "touchMove" : "touchStart", touchPoints })
+    const type = i == 0 ? "touchStart" : "touchMove"
+    await tab.send("Input.dispatchTouchEvent", { type, touchPoints })
     await sleep(100)
   }
 

@@ -95,7 +95,7 @@ test("Play sounds every note of every twin, at its pitch and its time", async ()
   assertHeard(samples, notes, 1 + notice)
 })
 
-test("Pause silences what's sounding and what was due next, and Play goes on from there", async () => {
+test("Pause silences what's sounding and what was due next, and Play goes on", async () => {
   // That's 1.35 s into the score, when Bob's first note has already been handed to the speaker.
   const samples = await record(".play", 1.4, ".play", 3, ".play", 3)
 

@@ -23,7 +23,7 @@ const trio = {
   ],
 }
 
-// Gives `steps` a tab on the trio, in a new browser. `prepare` runs in the tab before the page does.
+// Gives `steps` a tab on the trio, in a new browser. `prepare` runs there before the page does.
 export async function withTrio(prepare, steps) {
   const server = createServer(serveSite).listen(0, "127.0.0.1")
   await once(server, "listening")
@@ -120,7 +120,8 @@ async function newTab(command) {
 
   // `across` and `down` are fractions of the element's width and height.
   async function pointIn(selector, across = 0.5, down = 0.5) {
-    const box = await run(it => document.querySelector(it).getBoundingClientRect().toJSON(), selector)
+    const measure = it => document.querySelector(it).getBoundingClientRect().toJSON()
+    const box = await run(measure, selector)
     return { x: box.x + box.width * across, y: box.y + box.height * down }
   }
 
