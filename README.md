@@ -4,10 +4,11 @@ Two to six twins sing one melody in a trick room. Toward one corner they become 
 
 It's written in Stet, whose pages are experimental, and has been tried only in Chromium.
 
-    stet run --watch    # serves it at http://127.0.0.1:8080, and needs Node 22.15 or later
-    stet test           # some of the tests need Chromium
+    stet run --watch       # serves it at http://127.0.0.1:8080, and needs Node 22.15 or later
+    stet test              # some of the tests need Chromium
+    stet test --scripts    # also listens to the built page, with `chromium` or CHROME_PATH
     stet prove
-    stet release        # writes the site to site/dist
+    stet release           # writes the site to site/dist
 
 ## Using it
 
@@ -21,26 +22,51 @@ A walk is divided evenly among the melody's eighth notes, so where it goes matte
 
 A change to the timing begins the pass again, since carrying on would make twins skip or repeat notes. New notes and instruments are heard without starting over.
 
+A phone allows no sound until a finger has first been lifted. So the first tap's note sounds as you let go, and a twin who's led by the very first touch sings only then.
+
 ## Its rules
 
-The rules are in site/src/rules, which has no vars or views. Time there is in whole microseconds, so "the same instant" is exact.
+The rules are in site/src/rules, which has no vars or views. Time there is in whole microseconds, so "the same instant" is exact. Claims in the other files say what the page does with them, and assume that vars and views behave as Stet's experimental model says.
 
-**The marked note begins at the same instant in all voices.** It's proved that every piece has a marked note and a score, and that in the score this note starts at the same microsecond for every twin, with no tempo curve bent to get it there (melody.stet, score.stet).
+### The marked note begins at the same instant in all voices
 
-**Each twin plays every note once per pass, in order.** It's proved that each twin's part is the whole melody in order, and that every note begins within the pass. A pass is handed to the speaker in stretches, and it's proved that each follows on from the last even if the page stalls, and that cutting a part into stretches loses, doubles and reorders no note (score.stet, pass.stet, tones.stet).
+**Proved.** Every piece has a marked note and a score. That note starts at the same microsecond for every twin, in the score and in the tones that are made from it, with no tempo curve bent to get it there (melody.stet, score.stet, tones.stet). The player moves all the tones of a stretch onto the speaker's clock by the same amount (player.stet).
 
-**Redrawing one walk changes no other twin's tempo curve.** That's proved (piece.stet). Entrances are never stored, so they're worked out afresh for each change.
+**Only tested:** that they sound together, live and in the WAV file, and fall on one MIDI tick.
 
-**Walking toward the huge corner never makes a twin smaller or quicker.** That's proved for any two spots on the floor (room.stet).
+### Each twin plays every note once per pass, in order
 
-The rest is only tested:
+**Proved,** a link at a time:
 
-- turning a drawn line into a walk, and finding the spot on it for each step
-- turning the score's notes into pitches, and sending them to the speaker through pauses, rewinds, stalls and edits
-- the synthesizer, by way of the WAV file, for pitch at the meeting and for clipping
-- the pictures and figures, the gestures, Undo, saving, links and MIDI
+- A twin's tones for a whole pass are the melody's notes, each once and in order, in its own octave and instrument. The tones of all the twins are just those (tones.stet).
+- A pass is played in stretches. Each follows on from the last even if the page stalls, and cutting a pass up loses, doubles and reorders no tone (pass.stet, tones.stet).
+- The place that a pass gives for a pause is after every note that has begun, and after no other (pass.stet).
+- For each stretch, the speaker is asked for just its tones, each once. Once it's been woken, it hands each to the synthesizer with its time unchanged. The only other thing that the speaker plays is a note that's being tried out (player.stet, speaker.stet, app.stet).
+- A recording hands each tone of the pass to the synthesizer once, at its time in its batch, and puts each batch at its time in the pass (recording.stet).
 
-No test hears the live loudspeaker, and the instruments were balanced by measurement and not by ear.
+**Only tested:**
+
+- that the player keeps its pass from one stretch to the next, and silences and restarts it through pauses, rewinds, repeats and edits
+- which pitch each degree of a scale has
+- the sound that the synthesizer makes, and the bytes of the MIDI and WAV files
+
+### Redrawing one walk changes no other twin's tempo curve
+
+**Proved.** A redraw changes one walk and nothing else in the piece (piece.stet). The buttons for a walk can only redraw the chosen twin. A move of the pointer in the room can only do that to a draft, which began as the saved piece (studio.stet, twin_controls.stet, drawing.stet). Entrances are never stored, so they're worked out afresh for each change.
+
+**Only tested:** that a press chooses the twin under it, that letting go keeps the draft, and that what's kept is saved, with another tab open too.
+
+### Walking toward the huge corner never makes a twin smaller or quicker
+
+**Proved.** That holds for any two spots, and no part of the floor is flat (room.stet). Each step takes the time of a spot on the right one of the walk's 48 legs. So a walk that heads for the huge corner never speeds up, one that heads for the tiny corner never slows down, and one straight across keeps its tempo (walk.stet).
+
+**Only tested:** turning a drawn line into a walk, which rounds it to a thousandth of the room, where on its leg a step falls, and that the twin is drawn there.
+
+### The rest
+
+A link or a saved piece is checked as it's read, and refused if it would break a rule of the melody, the walks or the twins. The pictures and figures, the other gestures, Undo, saving and links are only tested.
+
+The scripts in test/ run the built page in Chromium. live_sound.mjs listens to its samples through Play, Pause and Rewind, and first_touch.mjs touches it while the browser is still holding sound back. Neither has a real phone or loudspeaker, and the instruments were balanced by measurement and not by ear.
 
 ## The code
 
