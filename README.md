@@ -60,7 +60,7 @@ The rules are in site/src/rules, which has no vars or views. Time there is in wh
 
 **Proved.** That holds for any two spots, and no part of the floor is flat (room.stet). Each step takes the time of a spot on the right one of the walk's 48 legs. So a walk that heads for the huge corner never speeds up, one that heads for the tiny corner never slows down, and one straight across keeps its tempo (walk.stet).
 
-**Only tested:** turning a drawn line into a walk, which rounds it to a thousandth of the room, where on its leg a step falls, and that the twin is drawn there.
+**Only tested:** turning a drawn line into a walk, which rounds it to a thousandth of the room, where on its leg a step falls, that the twin is drawn there, and that a piece gives each twin the curve of its own walk.
 
 ### The rest
 

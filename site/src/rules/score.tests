@@ -1,4 +1,6 @@
 import ./fixtures { Sketch, standing_at, trio }
+import ./room { Spot }
+import ./walk { Walk }
 
 fn entrances(piece: Piece) -> List<Micros> { Score(piece).parts.map(part => part.entrance()) }
 
@@ -19,6 +21,13 @@ test "redrawing the slowest walk moves the other entrances" {
   var piece = trio()
   piece.redraw(2, standing_at(0, 0))
   expect entrances(piece) == [600_000, 0, 600_000]
+}
+
+// walk.tests has this walk's curve, whose first four steps add up to 718,500.
+test "a twin who sets off from the tiny corner takes its quick steps first" {
+  var piece = trio()
+  piece.redraw(1, Walk.along([Spot { x: 100, y: 100 }, Spot { x: 900, y: 900 }]))
+  expect entrances(piece) == [2_100_000, 1_781_500, 0]
 }
 
 test "stepping back from the meeting, one step at a time, finds each entrance" (sketch: Sketch) {
