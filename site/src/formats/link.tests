@@ -1,5 +1,9 @@
 import ../rules/fixtures { Sketch, trio }
 
+fn bytes_of(piece: Piece) -> List<u8> {
+  codec.from_base64_exact(encode(piece), codec.base64_url_safe) else panic("it's base64")
+}
+
 test "a link gives back its piece" (sketch: Sketch, scale: Scale, instrument: Instrument) {
   var piece = sketch.piece()
   piece.scale = scale
@@ -12,9 +16,14 @@ test "a link that's cut short anywhere is refused" {
   for size in 0..code.size { expect decode(code.first_bytes(size)) is none }
 }
 
+test "a link with a note that's off the top of the grid is refused" {
+  var bytes = bytes_of(trio())
+  bytes[2 * header_size + 1] = u8(melody.degree_count)
+  expect decode(codec.base64_url(bytes)) is none
+}
+
 test "a link with a wrong byte never panics" (at: u16, byte: u8) {
-  var bytes =
-    codec.from_base64_exact(encode(trio()), codec.base64_url_safe) else panic("it's base64")
+  var bytes = bytes_of(trio())
   bytes[Int(at) % bytes.size] = byte
   _ = decode(codec.base64_url(bytes))
 }
