@@ -22,10 +22,14 @@ test "a link with a note that's off the top of the grid is refused" {
   expect decode(codec.base64_url(bytes)) is none
 }
 
-test "a link with a wrong byte never panics" (at: u16, byte: u8) {
-  var bytes = bytes_of(trio())
-  bytes[Int(at) % bytes.size] = byte
-  _ = decode(codec.base64_url(bytes))
+test "a link with a wrong byte is refused, unless it's the very link of another piece" (byte: u8) {
+  whole = bytes_of(trio())
+  for at in 0..whole.size {
+    var bytes = copy whole
+    bytes[at] = byte
+    code = codec.base64_url(bytes)
+    if decode(code) is some(piece) { expect encode(piece) == code }
+  }
 }
 
 test "links name these by position, so a new one has to go at the end" {
