@@ -50,7 +50,12 @@ pub fn decode(code: Str) -> Piece? {
   body = numbers[header_size..]
   if written_as != version or body.size != step_count + twin_count * twin_size { return none }
 
-  tune = try Melody.from_steps(body[..step_count].map(number => Degree.of(number)), mark)
+  var steps = List<Degree?>()
+  for number in body[..step_count] {
+    steps.push(if number == rest { none } else { try Degree.of(number) })
+  }
+
+  tune = try Melody.from_steps(steps, mark)
   var twins = List<Twin>()
   for chunk in body[step_count..].chunks(twin_size) { twins.push(try decode_twin(chunk)) }
 
