@@ -1,5 +1,5 @@
 import test_tabs { css, wait }
-import ./helpers { FakeSpeaker, Reel, Tape, heard_from, listen, open_trio, pitches }
+import ./helpers { FakeSpeaker, Reel, Sounding, Tape, heard_from, listen, open_trio, pitches }
 import ./rules/twin { Name }
 
 with test_tabs, Tape = Reel {}, Speaker = FakeSpeaker {}
@@ -137,4 +137,30 @@ test "a note that the browser holds back sounds once it may, unless Play has bee
   if is_played { tab.click("Play") }
   listen(500ms)
   expect pitches(:ada) == if is_played { [] } else { [74] }
+}
+
+// Each tone takes this speaker 10 ms to build, and one that isn't ready in time begins late.
+shared data SlowSpeaker { time_spent: Micros = 0 }
+
+SlowSpeaker is Speaker {
+  fn wake(self) -> Bool { true }
+  fn is_awake(self) -> Bool { true }
+  fn now(self) -> Micros { Clock.monotonic_micros() + @time_spent }
+  fn delay(self) -> Micros { 0 }
+  fn hush(self) { Tape.drop_unheard() }
+
+  fn play(edit self, tone: Tone, time: Micros) {
+    @time_spent += 10_000
+    Tape.add(Sounding { time: max(time, Clock.monotonic_micros() + @time_spent), tone })
+  }
+}
+
+test "on a slow phone, twins who meet on the first note still begin it together"
+    with Speaker = SlowSpeaker {} {
+  tab = open_trio()
+  tab.click("Meet on note 1")
+  tab.click("Play")
+  listen(500ms)
+  meetings = Tape.heard().filter(it => it.tone.is_marked).map(it => it.time)
+  expect meetings == List.filled(3, meetings[0])
 }
