@@ -131,6 +131,11 @@ fn play_stretch(piece: Piece, score: Score, edit pass: Pass, now: Micros, lookah
   )
   claim every call in Speaker.play.calls { call.args.time == pass.origin + call.args.tone.start }
 
+  // A tone takes time to build, so none waits behind one that's due later.
+  claim every i in 1..Speaker.play.calls.size {
+    Speaker.play.calls[i - 1].args.time <= Speaker.play.calls[i].args.time
+  }
+
   stretch = pass.deal(now, lookahead)
   for tone in tones.of_all_twins(piece, score, stretch) {
     Speaker.play(tone, pass.origin + tone.start)
