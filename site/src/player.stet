@@ -122,7 +122,7 @@ fn play_stretch(piece: Piece, score: Score, edit pass: Pass, now: Micros, lookah
 
   // The speaker is asked for just the tones of the next stretch, each once. They're all moved by
   // the same amount, so those that begin together in the score still do.
-  claim identical(
+  claim is_permutation(
     Speaker.play.calls.map(call => call.args.tone),
     tones.of_all_twins(piece, score, Stretch {
       from: old pass.dealt_until,
@@ -137,7 +137,11 @@ fn play_stretch(piece: Piece, score: Score, edit pass: Pass, now: Micros, lookah
   }
 
   stretch = pass.deal(now, lookahead)
-  for tone in tones.of_all_twins(piece, score, stretch) {
+  due = tones.of_all_twins(piece, score, stretch).sorted_by(tone => tone.start)
+  for done, tone in due {
+    invariant Speaker.play.calls.size == done
+    invariant identical(Speaker.play.calls.map(call => call.args.tone), due[..done])
+
     Speaker.play(tone, pass.origin + tone.start)
   }
 }
