@@ -23,3 +23,14 @@ test("a walk whose release is lost is given up", () =>
     await dragAndLoseRelease(tab, "#room")
     assert.equal(await tab.run(() => document.querySelector(".tempos").textContent), "300 bpm")
   }))
+
+for (const selector of ["#room", "#grid", "#tangle"]) {
+  test(`with no button down, the mouse changes nothing in ${selector}`, () =>
+    withTrio(() => {}, async tab => {
+      const look = () => tab.run(() => document.querySelector("main").innerHTML)
+      await dragAndLoseRelease(tab, selector)
+      const before = await look()
+      await mouse(tab, "mouseMoved", selector, 0.8, false)
+      assert(before == await look(), "the page has changed")
+    }))
+}
