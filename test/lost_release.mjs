@@ -12,9 +12,9 @@ async function mouse(tab, type, selector, across, isHeld) {
   await tab.run(() => new Promise(resolve => requestAnimationFrame(() => setTimeout(resolve))))
 }
 
-async function dragAndLoseRelease(tab, selector) {
+async function dragAndLoseRelease(tab, selector, path = [0.3]) {
   await mouse(tab, "mousePressed", selector, 0.2, true)
-  await mouse(tab, "mouseMoved", selector, 0.3, true)
+  for (const across of path) await mouse(tab, "mouseMoved", selector, across, true)
   await mouse(tab, "mouseMoved", selector, 0.4, false)
 }
 
@@ -28,9 +28,11 @@ for (const selector of ["#room", "#grid", "#tangle"]) {
   test(`with no button down, the mouse changes nothing in ${selector}`, () =>
     withTrio(() => {}, async tab => {
       const look = () => tab.run(() => document.querySelector("main").innerHTML)
-      await dragAndLoseRelease(tab, selector)
-      const before = await look()
-      await mouse(tab, "mouseMoved", selector, 0.8, false)
-      assert(before == await look(), "the page has changed")
+      for (const path of [[], [0.3], [0.25, 0.3, 0.35]]) {
+        await dragAndLoseRelease(tab, selector, path)
+        const before = await look()
+        await mouse(tab, "mouseMoved", selector, 0.8, false)
+        assert(before == await look(), `the page has changed, after ${path.length} moves`)
+      }
     }))
 }

@@ -25,6 +25,7 @@ view Page() {
   <div
     class="page dark"
     on.keydown={keys.press(event)}
+    on.pointermove={studio.cancel_drag_if_let_go(event)}
     on.pointerup={player.lift_finger()}
     on.pointercancel={player.cancel_audition()}
   >

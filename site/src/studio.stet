@@ -1,6 +1,7 @@
 // The piece that's being worked on, which the browser keeps from one visit to the next.
 import storage
 import extra/undo
+import ./pointer
 import ./rules/examples { Example }
 import ./rules/piece { Piece, is_redrawn }
 import ./rules/score { Score }
@@ -104,6 +105,10 @@ pub fn finish_drag() {
   claim before keep(changed) { old @drag?.draft == changed }
 
   if @drag is some(drag) { keep(drag.draft) }
+}
+
+pub fn cancel_drag_if_let_go(event: PointerEvent) {
+  if @drag?.pointer == event.id and not pointer.is_down(event) { cancel_drag() }
 }
 
 pub fn cancel_drag() { @drag = none }

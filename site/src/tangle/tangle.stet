@@ -1,5 +1,6 @@
 // The whole pass at a glance, with a playhead to drag.
 import ../player
+import ../pointer
 import ../rules/room { Pace, in_seconds, second }
 import ../rules/score { Part }
 import ../rules/twin { Name }
@@ -47,6 +48,7 @@ view Timeline() {
   var is_scrubbing = false
 
   fn scrub(event: PointerEvent) {
+    @is_scrubbing = @is_scrubbing and pointer.is_down(event)
     if @is_scrubbing {
       player.seek(@layout.time_at(event.x * @layout.width / event.width))
     }

@@ -37,6 +37,20 @@ test "dragging the playhead moves the room, silently, until it's let go" {
   expect tab.count(css(".played")) == 12 and tab.count(css(".spotlight")) == 3
 }
 
+test "a finger that comes down on a thread drags the playhead too" {
+  tab = open_trio()
+  for i, x in [260.0, 300.0, 340.0, 480.0] {
+    if i == 0 {
+      tab.finger_down(css("#tangle"), x, 200.5)
+    } else {
+      tab.finger_move(css("#tangle"), x, 200.5)
+    }
+  }
+
+  tab.finger_up()
+  expect playhead(tab) == "4"
+}
+
 test "the arrow keys move the playhead, and Play at the end starts over" {
   tab = open_trio()
   for _ in 0..30 { tab.press_in(css("#tangle"), "right") }
