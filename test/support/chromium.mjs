@@ -1,4 +1,4 @@
-// Opens the built site in Chromium, for what a page test can't do, which is hear the live speaker.
+// Opens the built site in Chromium, for what a page test can't do, such as hear the live speaker.
 import { spawn } from "node:child_process"
 import { once } from "node:events"
 import { mkdtemp, readFile, rm } from "node:fs/promises"
@@ -24,20 +24,36 @@ const trio = {
 }
 
 // Gives `steps` a tab on the trio, in a new browser. `prepare` runs there before the page does.
+// `steps` also gets a function that kills the browser, starts it again and gives a new tab.
 export async function withTrio(prepare, steps) {
   const server = createServer(serveSite).listen(0, "127.0.0.1")
   await once(server, "listening")
   const profile = await mkdtemp(join(tmpdir(), "twins-"))
-  const browser = launch(profile)
-  const closed = new Promise(resolve => browser.on("close", resolve))
-  try {
+  let browser, closed
+
+  async function start() {
+    browser = launch(profile)
+    closed = new Promise(resolve => browser.on("close", resolve))
     const tab = await newTab(connect(browser))
-    const source = `localStorage.piece = '${JSON.stringify(trio)}'; (${prepare})()`
+    const source = `localStorage.piece ??= '${JSON.stringify(trio)}'; (${prepare})()`
     await tab.send("Page.enable")
     await tab.send("Page.addScriptToEvaluateOnNewDocument", { source })
     await tab.send("Page.navigate", { url: `http://127.0.0.1:${server.address().port}/` })
+    await tab.until(() => document.querySelector(".walker") != null)
+    return tab
+  }
+
+  // This kills the browser's whole group, or the process that keeps its storage would finish up.
+  async function crash() {
+    process.kill(-browser.pid, "SIGKILL")
+    await closed
+    return start()
+  }
+
+  try {
+    const tab = await start()
     await tab.until(() => document.querySelectorAll(".walker").length == 3)
-    return await steps(tab)
+    return await steps(tab, crash)
   } finally {
     browser.kill()
     await closed
@@ -69,6 +85,7 @@ function launch(profile) {
   return spawn(process.env.CHROME_PATH || "chromium", flags, {
     stdio: ["ignore", "ignore", "ignore", "pipe", "pipe"],
     timeout: timeLimitMs,
+    detached: true,
   })
 }
 
