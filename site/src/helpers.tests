@@ -1,6 +1,6 @@
 // What the page tests share: a speaker that remembers, and a tab on the trio from the fixtures.
 import json
-import test_tabs { BrowserTab, css, open_blank_tab, wait }
+import test_tabs { BrowserTab, css, open_tab, wait }
 import ./rules/fixtures { trio }
 import ./rules/piece { Piece }
 import ./rules/room { Micros }
@@ -53,16 +53,17 @@ pub fn heard_from(name: Name) -> List<Sounding> { Tape.heard().filter(it => it.t
 pub fn pitches(name: Name) -> List<Int> { heard_from(name).map(it => it.tone.pitch) }
 
 pub fn open_trio() -> BrowserTab {
-  tab = open_blank_tab()
-  tab.store(:local, "piece", json.encode(trio()))
-  tab.visit("/")
+  tab = open_tab("/")
+  tab.store(:unsent, "piece", json.encode(trio()))
+  tab.reload()
   tab.set_frame_rate(20)
   tab
 }
 
 // The trio was saved with a new walk for the twin at `index`, and no other change.
 pub fn expect_only_redrawn(tab: BrowserTab, index: Int) {
-  saved = json.try_decode<Piece>(tab.stored(:local, "piece") else "") else panic("nothing is saved")
+  saved =
+    json.try_decode<Piece>(tab.stored(:unsent, "piece") else "") else panic("nothing is saved")
   var restored = copy saved
   restored.redraw(index, trio().twins[index].walk)
   expect saved != trio() and restored == trio()

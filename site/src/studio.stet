@@ -13,7 +13,12 @@ pub type Surface = floor | melody
 // A drag works on a draft, which the whole page shows, and which is kept only when the drag ends.
 data Drag { surface: Surface, pointer: Int, draft: Piece }
 
-live saved = storage.slot("piece", Example.eye_to_eye.piece(), on.outside_change: start_afresh())
+// Only `:unsent` outlasts a killed browser. Earlier versions of the page saved in `:local`.
+live saved_earlier = storage.slot("piece", Example.eye_to_eye.piece())
+
+live saved =
+  storage.slot("piece", @saved_earlier.value, area: :unsent, on.outside_change: start_afresh())
+
 var history = undo.History<Piece>.new()
 var drag: Drag? = none
 var chosen_name = Name.ada

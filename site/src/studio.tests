@@ -1,5 +1,7 @@
-import test_tabs { css, open_tab }
+import json
+import test_tabs { css, open_blank_tab, open_tab }
 import ./helpers { FakeSpeaker, Reel, Tape, open_trio, tempos }
+import ./rules/fixtures { trio }
 import ./sound/speaker { Speaker }
 
 with test_tabs, Tape = Reel {}, Speaker = FakeSpeaker {}
@@ -51,9 +53,19 @@ test "the page still works when nothing can be saved" {
   expect tempos(tab)[0] == "120 bpm"
 }
 
+test "a piece that an earlier version of the page saved is carried on with" {
+  tab = open_blank_tab()
+  tab.store(:local, "piece", json.encode(trio()))
+  tab.visit("/")
+  expect tempos(tab) == ["300 bpm", "120 bpm", "48 bpm"]
+  tab.click("Stand still")
+  tab.reload()
+  expect tempos(tab) == ["120 bpm", "120 bpm", "48 bpm"]
+}
+
 test "a damaged save gives the first example" {
   tab = open_trio()
-  tab.store(:local, "piece", `{"twins":[]}`)
+  tab.store(:unsent, "piece", `{"twins":[]}`)
   tab.reload()
   expect tempos(tab).size == 4
 }

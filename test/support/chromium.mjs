@@ -35,6 +35,8 @@ export async function withTrio(prepare, steps) {
     browser = launch(profile)
     closed = new Promise(resolve => browser.on("close", resolve))
     const tab = await newTab(connect(browser))
+
+    // The page takes this for a piece that an earlier version saved.
     const source = `localStorage.piece ??= '${JSON.stringify(trio)}'; (${prepare})()`
     await tab.send("Page.enable")
     await tab.send("Page.addScriptToEvaluateOnNewDocument", { source })

@@ -1,7 +1,7 @@
 // These listen to the real synthesizer, by way of the recording that the page offers.
 import json
 import math { tau }
-import test_tabs { becomes_true, open_blank_tab }
+import test_tabs { becomes_true, open_tab }
 import ../rules/fixtures { standing_at, trio }
 import ../rules/twin { Instrument }
 
@@ -11,9 +11,8 @@ type Channel = left | right
 
 // The samples of one channel, from -1 to 1.
 fn download(piece: Piece, channel: Channel = :left) -> List<F64> {
-  tab = open_blank_tab(browser: channel.name)
-  tab.store(:local, "piece", json.encode(piece))
-  tab.visit("/")
+  tab = open_tab("/", browser: channel.name)
+  tab.store(:unsent, "piece", json.encode(piece))
   tab.click("Share")
   tab.click("Download as sound")
   expect becomes_true(60s, () => tab.downloads().size == 1)
