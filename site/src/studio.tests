@@ -70,6 +70,19 @@ test "a damaged save gives the first example" {
   expect tempos(tab).size == 4
 }
 
+test "a save that can't be read is owned up to" {
+  tab = open_tab("/")
+  expect tab.count(css(".toast")) == 0
+  tab.store(each(:local, :unsent), "piece", `{"twins":[]}`)
+  tab.reload()
+  expect tab.has_text(css(".toast"), "Your saved piece couldn't be read")
+
+  // Once there's a new piece, the old one isn't mentioned again.
+  tab.click("Sway")
+  tab.reload()
+  expect tab.count(css(".toast")) == 0
+}
+
 test "the page asks before an example replaces your own work, but not another example" {
   tab = open_trio()
   for (answer, twin_count) in [("Cancel", 3), ("Replace", 6)] {
