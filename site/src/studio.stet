@@ -1,6 +1,7 @@
 // The piece that's being worked on, which the browser keeps from one visit to the next.
 import storage
 import extra/undo
+import widgets/toasts
 import ./pointer
 import ./rules/examples { Example }
 import ./rules/piece { Piece, is_redrawn }
@@ -32,6 +33,12 @@ pub live is_drawing_walk = @drag?.surface == :floor and @piece != @saved.value
 // The index of the twin that's being edited. If that one leaves, the first takes its place.
 pub live chosen = @piece.twins.find_where(twin => twin.name == @chosen_name) else 0
 pub live chosen_twin = @piece.twins[@chosen]
+
+task report_unreadable_save {
+  run while @saved.is_unreadable or (@saved.found is none and @saved_earlier.is_unreadable)
+
+  toasts.show("Your saved piece couldn't be read, so this is another.", kind: :error)
+}
 
 pub fn choose(name: Name) {
   cancel_drag()
