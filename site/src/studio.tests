@@ -97,6 +97,18 @@ test "the page asks before an example replaces your own work, but not another ex
   expect tempos(tab).size == 2 and tab.count(css(".note")) == 1
 }
 
+test "the question gives both ways that a replaced piece is lost for good" {
+  tab = open_trio()
+  other = open_tab("/")
+  tab.click("Pieces")
+  tab.click("Empty room")
+  expect tab.has_text(css("dialog"), "until you leave this page or make a change in another tab")
+  tab.click("Replace")
+  expect tab.is_enabled("Undo")
+  if each(false, true) { tab.reload() } else { other.click("Sway") }
+  expect tab.is_disabled("Undo")
+}
+
 test "Space plays and pauses, unless it's pressing a button" {
   tab = open_trio()
   tab.press("space")
