@@ -17,7 +17,8 @@ pub action open(example: Example) {
 fn replace_piece(other: Piece) {
   is_own_work = Example.all.all(example => example.piece() != studio.piece)
   if is_own_work and other != studio.piece {
-    detail = "Undo can bring yours back, but only until you leave this page."
+    detail = "Undo can bring yours back, but only until you leave this page or make a change in "
+      + "another tab. To keep it, copy its link from Share first."
     if not await dialog.confirm("Replace your piece?", detail: detail, accept: "Replace") { return }
   }
 
