@@ -1,4 +1,4 @@
-import test_tabs { BrowserTab, css }
+import test_tabs { BrowserTab, css, open_tab }
 import ../helpers { FakeSpeaker, Reel, Tape, entrances, listen, open_trio, pitches }
 import ../sound/speaker { Speaker }
 
@@ -91,4 +91,23 @@ test "each twin's ring is on the note that it's playing" {
   // Two seconds in, Ada hasn't entered, Bob is holding the second note and Eve is on the third.
   expect tab.bounding_boxes(css(".place")) == tab.bounding_boxes(css(".note"))[1..3]
   expect tab.bounding_box(css(".place.twin-eve")) == tab.bounding_boxes(css(".note"))[2]
+}
+
+fn expect_cursor_in_sight(tab: BrowserTab) {
+  (cursor, window) = (tab.bounding_box(css(".cursor")), tab.bounding_box(css(".scroller")))
+  expect window.x - 1.0 <= cursor.x and cursor.x + cursor.width <= window.x + window.width + 1.0
+}
+
+// Six bars don't fit in a window of this width.
+fn open_long_melody() -> BrowserTab {
+  tab = open_tab("/")
+  tab.resize(1000, 900)
+  tab.focus(css("#grid"))
+  tab
+}
+
+test "the keys can be followed to the end of a long melody" {
+  tab = open_long_melody()
+  for _ in 0..47 { tab.press("right") }
+  expect_cursor_in_sight(tab)
 }
