@@ -111,3 +111,12 @@ test "the keys can be followed to the end of a long melody" {
   for _ in 0..47 { tab.press("right") }
   expect_cursor_in_sight(tab)
 }
+
+test "whichever key is pressed, its step is brought into sight" {
+  tab = open_long_melody()
+  for key in ["left", "right", "up", "down", "delete", "backspace", "enter"] {
+    tab.scroll_by(css(".scroller"), 500.0, 0.0)
+    tab.press(key)
+    expect_cursor_in_sight(tab)
+  }
+}
