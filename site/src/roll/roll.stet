@@ -61,7 +61,7 @@ view Grid(tune: Melody, scale: Scale) {
       }
     }
     <div class="meeting" style.grid-column={tune.mark + 1}></div>
-    <div class="cursor" style.grid-column={writing.cursor + 1}></div>
+    <div id="cursor" class="cursor" style.grid-column={writing.cursor + 1}></div>
     for step, note in tune.steps key step {
       degree = note else continue
       <div

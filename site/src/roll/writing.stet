@@ -66,6 +66,15 @@ pub fn press_key(event: KeyEvent) {
   }
 
   event.prevent_default()
+  show_cursor()
+}
+
+// A long melody may be wider than its panel.
+action show_cursor() {
+  restart if running
+
+  await next_draw()
+  Window.scroll_into_view("cursor")
 }
 
 // On a rest, this writes a note level with the one before it.
