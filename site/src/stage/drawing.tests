@@ -121,3 +121,14 @@ test "a twin sings alone while it's led, and then the piece begins again" {
   listen(5s)
   expect pitches(:eve) == [48, 48, 50, 52, 55, 57]
 }
+
+// The cross starts in the middle, and four presses take it a tenth of the way across the floor.
+test "a walk can be drawn with the keys alone" {
+  tab = open_trio()
+  tab.press_in(picture(), "enter")
+  for _ in 0..4 { tab.press("right") }
+  tab.press("enter")
+  tab.press("enter")
+  tab.reload()
+  expect tempos(tab) == ["111–119 bpm", "120 bpm", "48 bpm"]
+}
