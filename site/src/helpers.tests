@@ -60,10 +60,13 @@ pub fn open_trio() -> BrowserTab {
   tab
 }
 
+pub fn saved_piece(tab: BrowserTab) -> Piece {
+  json.try_decode<Piece>(tab.stored(:unsent, "piece") else "") else panic("nothing is saved")
+}
+
 // The trio was saved with a new walk for the twin at `index`, and no other change.
 pub fn expect_only_redrawn(tab: BrowserTab, index: Int) {
-  saved =
-    json.try_decode<Piece>(tab.stored(:unsent, "piece") else "") else panic("nothing is saved")
+  saved = saved_piece(tab)
   var restored = copy saved
   restored.redraw(index, trio().twins[index].walk)
   expect saved != trio() and restored == trio()

@@ -1,7 +1,10 @@
 import test_tabs { BrowserTab, css, open_tab }
 import ../helpers {
-  FakeSpeaker, Reel, Tape, entrances, expect_only_redrawn, listen, open_trio, pitches, tempos,
+  FakeSpeaker, Reel, Tape, entrances, expect_only_redrawn, listen, open_trio, pitches, saved_piece,
+  tempos,
 }
+import ../rules/fixtures { trio }
+import ../rules/walk { Walk }
 import ../sound/speaker { Speaker }
 
 with test_tabs, Tape = Reel {}, Speaker = FakeSpeaker {}
@@ -131,4 +134,40 @@ test "a walk can be drawn with the keys alone" {
   tab.press("enter")
   tab.reload()
   expect tempos(tab) == ["111–119 bpm", "120 bpm", "48 bpm"]
+}
+
+table Arrow | across: Int | forward: Int {
+  left      | -25         | 0
+  right     | 25          | 0
+  up        | 0           | -25
+  down      | 0           | 25
+}
+
+// Each leg is two keys in turn, so that it can run at any angle, and into a wall.
+test "the keys draw whatever line they're steered along, for the chosen twin alone" (
+  legs: [(Arrow, Arrow, u8); 3],
+  is_eve: Bool,
+) {
+  set_time_limit(120s)
+  tab = open_trio()
+  if is_eve { tab.click(css(".member.twin-eve")) }
+  tab.focus(picture())
+  var x = 500, y = 500, line = List<Spot>()
+  for (one, other, count) in legs {
+    for i in 0..count % 32 {
+      arrow = if i % 4 == 3 { other } else { one }
+      tab.press(arrow.name)
+      x = (x + arrow.across).clamp(0, 1000)
+      y = (y + arrow.forward).clamp(0, 1000)
+    }
+
+    if line.last() == Spot { x, y } { continue }
+    tab.press("enter")
+    line.push(Spot { x, y })
+  }
+
+  tab.press("enter")
+  var expected = trio()
+  expected.redraw(if is_eve { 2 } else { 0 }, Walk.along(line))
+  expect saved_piece(tab) == expected
 }
