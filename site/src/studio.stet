@@ -12,7 +12,8 @@ import ./rules/walk { Walk }
 pub type Surface = floor | melody
 
 // A drag works on a draft, which the whole page shows, and which is kept only when the drag ends.
-data Drag { surface: Surface, pointer: Int, draft: Piece }
+// One that's made with the keys has no pointer.
+data Drag { surface: Surface, pointer: Int?, draft: Piece }
 
 // Only `:unsent` outlasts a killed browser. Earlier versions of the page saved in `:local`.
 live saved_earlier = storage.slot("piece", Example.eye_to_eye.piece())
@@ -29,6 +30,7 @@ pub live score = Score(@piece)
 pub live can_undo = @history.can_undo()
 pub live can_redo = @history.can_redo()
 pub live is_drawing_walk = @drag?.surface == :floor and @piece != @saved.value
+pub live is_drawing_by_keys = @drag is some(drag) and drag.pointer is none
 
 // The index of the twin that's being edited. If that one leaves, the first takes its place.
 pub live chosen = @piece.twins.find_where(twin => twin.name == @chosen_name) else 0
@@ -89,10 +91,10 @@ pub fn may_drag(event: PointerEvent) -> Bool {
   event.button == 0 and (@drag?.pointer else event.id) == event.id
 }
 
-pub fn begin_drag(surface: Surface, event: PointerEvent) {
+pub fn begin_drag(surface: Surface, pointer_id: Int?) {
   claim @drag?.draft == old @saved.value
 
-  @drag = Drag { surface, pointer: event.id, draft: @saved.value }
+  @drag = Drag { surface, pointer: pointer_id, draft: @saved.value }
 }
 
 pub fn is_dragging(surface: Surface, event: PointerEvent) -> Bool {

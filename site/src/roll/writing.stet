@@ -18,7 +18,7 @@ pub live cursor = min(@pen.cell.step, studio.piece.melody.steps.size - 1)
 
 pub fn press(event: PointerEvent) {
   if not studio.may_drag(event) { return }
-  studio.begin_drag(:melody, event)
+  studio.begin_drag(:melody, event.id)
   pressed = cell_under(event)
   @pen = Pen {
     cell: pressed,

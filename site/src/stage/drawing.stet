@@ -5,6 +5,7 @@ import ../rules/twin { Name }
 import ../rules/vector { Vector }
 import ../studio
 import ./perspective { project, spot_under }
+import ./plotting
 import ./stroke { Stroke }
 
 // A press that moves fewer pixels than this is a click, and mustn't wipe out a walk.
@@ -19,7 +20,13 @@ var pen: Pen? = none
 // A press on a twin is noted here, on its way up to the room's own handler.
 var grabbed: (Name, Spot)? = none
 
-pub live tip: Spot? = if studio.is_drawing_walk { @pen?.stroke.tip } else { none }
+pub live tip: Spot? = if not studio.is_drawing_walk {
+  none
+} else if studio.is_drawing_by_keys {
+  plotting.cross
+} else {
+  @pen?.stroke.tip
+}
 
 pub fn grab(name: Name, feet: Spot) { @grabbed = (name, feet) }
 
@@ -33,7 +40,7 @@ pub fn press(event: PointerEvent) {
   (name, start) = held else (studio.chosen_twin.name, spot_under(point))
   grip = if held is none { Vector(0.0, 0.0) } else { project(start) - point }
   studio.choose(name)
-  studio.begin_drag(:floor, event)
+  studio.begin_drag(:floor, event.id)
   @pen = Pen { pressed_at: Vector(event.x, event.y), grip, stroke: Stroke(start) }
 }
 

@@ -1,3 +1,4 @@
+import random
 import test_tabs { BrowserTab, css, open_tab }
 import ../helpers {
   FakeSpeaker, Reel, Tape, entrances, expect_only_redrawn, listen, open_trio, pitches, saved_piece,
@@ -128,7 +129,7 @@ test "a twin sings alone while it's led, and then the piece begins again" {
 // The cross starts in the middle, and four presses take it a tenth of the way across the floor.
 test "a walk can be drawn with the keys alone" {
   tab = open_trio()
-  tab.press_in(picture(), "enter")
+  tab.press_in(css(".keys"), "enter")
   for _ in 0..4 { tab.press("right") }
   tab.press("enter")
   tab.press("enter")
@@ -144,17 +145,17 @@ table Arrow | across: Int | forward: Int {
 }
 
 // Each leg is two keys in turn, so that it can run at any angle, and into a wall.
-test "the keys draw whatever line they're steered along, for the chosen twin alone" (
-  legs: [(Arrow, Arrow, u8); 3],
-  is_eve: Bool,
-) {
+test "the keys draw whatever line they're steered along, for the chosen twin alone" {
   set_time_limit(120s)
+  var rng = random.new(each(0..12))
+  is_eve = rng.below(2) == 0
   tab = open_trio()
   if is_eve { tab.click(css(".member.twin-eve")) }
-  tab.focus(picture())
+  tab.focus(css(".keys"))
   var x = 500, y = 500, line = List<Spot>()
-  for (one, other, count) in legs {
-    for i in 0..count % 32 {
+  for _ in 0..3 {
+    (one, other) = (Arrow.all[rng.below(4)], Arrow.all[rng.below(4)])
+    for i in 0..rng.below(32) {
       arrow = if i % 4 == 3 { other } else { one }
       tab.press(arrow.name)
       x = (x + arrow.across).clamp(0, 1000)
@@ -170,4 +171,26 @@ test "the keys draw whatever line they're steered along, for the chosen twin alo
   var expected = trio()
   expected.redraw(if is_eve { 2 } else { 0 }, Walk.along(line))
   expect saved_piece(tab) == expected
+}
+
+test "a walk that's half drawn by the keys shows, and is kept by Tab but given up by Escape" {
+  tab = open_trio()
+  for key in ["enter", "up", "up", "left", "left"] { tab.press_in(css(".keys"), key) }
+  expect tab.attribute(css(".walker.twin-ada"), "transform") == "translate(458 373.1) scale(0.917)"
+  expect tempos(tab)[0] == "121–130 bpm" and saved_piece(tab) == trio()
+  (key, kept) = each(("tab", "121–130 bpm"), ("escape", "300 bpm"))
+  tab.press(key)
+  expect tempos(tab)[0] == kept
+  tab.reload()
+  expect tempos(tab)[0] == kept
+}
+
+test "the cross comes with the keys, and not with Space after a walk by mouse" {
+  tab = open_trio()
+  tab.focus(css(".keys"))
+  expect tab.is_visible(css(".cross"))
+  drag_across(tab)
+  tab.pointer_up()
+  tab.press("space")
+  expect tab.is_visible("Pause") and not tab.is_visible(css(".cross"))
 }

@@ -1,7 +1,9 @@
 // The room with the twins in it, and their walks on its floor.
 import ../studio
+import ../svg
 import ./drawing
 import ./perspective
+import ./plotting
 import ./scenery { Scenery }
 import ./trail { Trail }
 import ./walkers { Walkers }
@@ -10,12 +12,19 @@ pub view Stage() {
   live chosen = studio.chosen_twin.name
 
   <section class="stage" aria-label="The room" style.--glow="{walkers.meeting_glow * 100.0}%">
-    <p>
+    <p class="welcome">
       "One melody, many speeds, and they all meet on the " <span>"★"</span> ". "
       <br/>
       "Lead a twin around, or draw "
       <b class="twin-{@chosen.name}">"{@chosen.label}’s"</b>
       " walk on the floor."
+    </p>
+    <p id="key-help">
+      "The arrows move the cross. Enter begins "
+      <b class="twin-{@chosen.name}">"{@chosen.label}’s"</b>
+      " walk there. "
+      <br/>
+      "Enter then adds a corner, and Enter twice ends it."
     </p>
     <svg
       id="room"
@@ -32,6 +41,21 @@ pub view Stage() {
         <Trail twin={twin} melody={studio.piece.melody} is_chosen={twin.name == @chosen}/>
       }
       <Walkers/>
+      <path
+        class="cross"
+        d="M-16 0H16M0 -12V12"
+        transform={svg.place(perspective.project(plotting.cross))}
+      />
     </svg>
+    // The room itself takes no focus, or Space would bring up the cross after a walk by mouse.
+    <div
+      class="keys"
+      tabindex="0"
+      role="application"
+      aria-label="Draw a walk"
+      aria-describedby="key-help"
+      on.keydown={plotting.press_key(event)}
+      on.blur={plotting.finish()}
+    ></div>
   </section>
 }
