@@ -21,3 +21,7 @@ test "each wander is different" {
   first = wander(edit rng)
   expect wander(edit rng) != first
 }
+
+test "Ada and Eve stay in step when they both sway" {
+  expect curve(:sway, :ada) == curve(:sway, :eve)
+}
