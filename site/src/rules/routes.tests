@@ -25,3 +25,7 @@ test "each wander is different" {
 test "Ada and Eve stay in step when they both sway" {
   expect curve(:sway, :ada) == curve(:sway, :eve)
 }
+
+test "a route has the same tempo curve for every twin" (route: Route, one: Name, other: Name) {
+  expect curve(route, one) == curve(route, other)
+}
