@@ -15,10 +15,11 @@ pub table Route | label: Str {
   stand_still   | "Stand still"
 }
 
+// A route has to stay 200 from each wall once its corners are cut, to leave room for the lanes.
 table waypoints(route: Route) -> List<(Int, Int)> {
   :speed_up    => [(800, 800), (200, 200)]
   :slow_down   => [(200, 200), (800, 800)]
-  :sway        => [(160, 440), (780, 920), (150, 150), (920, 780), (440, 160)]
+  :sway        => [(200, 400), (780, 920), (150, 150), (920, 780), (400, 200)]
   :spiral      => [
     (800, 800), (200, 800), (200, 200), (760, 200), (760, 660), (350, 660), (350, 350), (610, 350),
     (560, 520),
@@ -37,7 +38,7 @@ table lane(name: Name) -> Int {
 }
 
 pub fn Route.walk(self, name: Name) -> Walk {
-  guided_by(waypoints(self).map(((x, y)) => (x + lane(name), y - lane(name))))
+  guided_by(waypoints(self)).moved(Vector(1.0, -1.0) * F64(lane(name)))
 }
 
 pub fn wander(edit rng: Rng) -> Walk {

@@ -124,8 +124,10 @@ pub proof fn the_tempo_follows_the_walk(walk: Walk, step: Int, step_count: StepC
 
 pub fn Walk.reversed(self) -> Walk { Walk { spots: @spots.reversed() } }
 
-// The same walk, moved toward the huge corner, or toward the tiny one if `distance` is negative.
 // Any part that meets a wall goes along it.
-pub fn Walk.shifted(self, distance: F64) -> Walk {
-  Walk { spots: @spots.map(spot => Spot.nearest(spot.point() + Vector(distance, distance))) }
+pub fn Walk.moved(self, by: Vector) -> Walk {
+  Walk { spots: @spots.map(spot => Spot.nearest(spot.point() + by)) }
 }
+
+// The same walk, moved toward the huge corner, or toward the tiny one if `distance` is negative.
+pub fn Walk.shifted(self, distance: F64) -> Walk { @moved(Vector(distance, distance)) }
