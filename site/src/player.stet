@@ -35,6 +35,12 @@ pub fn play() {
 }
 
 pub fn pause() {
+  // Playing will go on from the place that the pass gives for this moment.
+  claim old @current_pass is none or seek.calls.size == 1
+  claim before seek(time) {
+    old @current_pass is some(pass) and last Speaker.now returned now and time == pass.position(now)
+  }
+
   if @current_pass is some(pass) { seek(pass.position(Speaker.now())) }
   @is_playing = false
 }
@@ -51,6 +57,10 @@ pub fn play_meeting() {
 }
 
 pub fn seek(time: Micros) {
+  // What the speaker was given of the old pass is never heard on top of the new one.
+  claim old @current_pass is none or Speaker.hush called
+  claim @current_pass is none
+
   if @current_pass is not none { Speaker.hush() }
   @current_pass = none
   @position = time.clamp(0, studio.score.length())
@@ -97,20 +107,36 @@ task feed_speaker {
 
   loop {
     // allow(stops-itself): Nothing is left for the task to do once the last pass is over.
-    deal_tones()
+    deal_tones(Speaker.now())
     await sleep(50ms)
   }
 }
 
-fn deal_tones() {
-  now = Speaker.now()
+fn deal_tones(now: Micros) {
+  // One stretch is played, from where the last one ended.
+  claim play_stretch.calls.size == 1
+  claim before play_stretch(_, _, pass, _, _) {
+    pass.dealt_until == (old @current_pass?.dealt_until else old @position)
+  }
+
+  // The next will begin where this one ends, and the pass isn't dropped until it's all been dealt.
+  claim Pass.deal.calls.size == 1
+  claim every Pass.deal(_) returned stretch {
+    if @current_pass is some(kept) {
+      kept.dealt_until == stretch.until
+    } else {
+      stretch.until >= old studio.score.length()
+    }
+  }
+
+  length = studio.score.length()
   var pass = @current_pass else Pass(@position, now)
 
   // A hidden tab's timers may run only once a second.
   lookahead = if Window.is_visible() { 2 * second / 5 } else { 2 * second }
   play_stretch(studio.piece, studio.score, edit pass, now, lookahead)
   @current_pass = pass
-  if pass.position(now) >= studio.score.length() + rest_between_passes {
+  if pass.position(now) >= length + rest_between_passes {
     @current_pass = none
     @position = 0
     @is_playing = @is_repeating

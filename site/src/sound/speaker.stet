@@ -29,8 +29,13 @@ pub BrowserSpeaker is Speaker {
   fn is_awake(self) -> Bool { is_context_running() }
   fn now(self) -> Micros { context_time() }
   fn delay(self) -> Micros { output_delay() }
-  fn play(self, tone: Tone, time: Micros) { play_tone(tone, time) }
   fn hush(self) { hush_voices() }
+
+  fn play(self, tone: Tone, time: Micros) {
+    claim play_tone(tone: tone, time: time) called and play_tone.calls.size == 1
+
+    play_tone(tone, time)
+  }
 }
 
 fn wake_context() -> Bool {
