@@ -46,7 +46,7 @@ pub view TwinControls() {
 
 view WalkButtons(twin: Twin) {
   // No button here changes the piece, except by redrawing the chosen twin's walk.
-  claim never uses studio.keep except [studio.set_walk]
+  claim never uses Storage.set except [studio.set_walk]
   claim never uses studio.choose
 
   <div class="row">

@@ -31,7 +31,7 @@ pub live tip: Spot? = if not studio.is_drawing_walk {
 pub fn grab(name: Name, feet: Spot) { @grabbed = (name, feet) }
 
 pub fn press(event: PointerEvent) {
-  claim never uses studio.keep
+  claim never uses Storage.set
   claim never uses studio.change_draft
 
   held = @grabbed.take()
@@ -47,7 +47,7 @@ pub fn press(event: PointerEvent) {
 pub fn move(event: PointerEvent) {
   // All that a move can do to the piece is redraw, in the draft, the twin that the press chose.
   claim never uses studio.change_draft except [studio.draft_walk]
-  claim never uses studio.keep
+  claim never uses Storage.set
   claim never uses studio.choose
 
   if not studio.is_dragging(:floor, event) { return }

@@ -13,7 +13,7 @@ var corners = List<Spot>()
 pub fn press_key(event: KeyEvent) {
   // All that a key can do to the piece is redraw the chosen twin in a draft, and keep that.
   claim never uses studio.change_draft except [studio.draft_walk]
-  claim never uses studio.keep except [studio.finish_drag]
+  claim never uses Storage.set except [studio.finish_drag]
   claim never uses studio.choose
 
   if event.alt or event.ctrl or event.meta { return }
