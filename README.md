@@ -6,17 +6,17 @@ It's written in Stet, whose pages are experimental, and has been tried only in C
 
     stet run --watch       # serves it at http://127.0.0.1:8080, and needs Node 22.15 or later
     stet test              # some of the tests need Chromium
-    stet test --scripts    # also listens to the built page, with `chromium` or CHROME_PATH
+    stet test --scripts    # also tries the built page, with `chromium` or CHROME_PATH
     stet prove
     stet release           # writes the site to site/dist
 
 ## Using it
 
 - **Listen.** Press Play or Space. "Hear them meet" starts up to three seconds before the star. Drag across the tangle to move through time.
-- **Draw a walk.** Lead a twin around, or choose one and draw on the floor. It sings as it goes, and Escape gives the walk up. There are ready-made walks under the list of twins.
+- **Draw a walk.** Lead a twin around, or choose one and draw on the floor. It sings as it goes, and Escape gives the walk up. There are ready-made walks under the list of twins, each with the same tempo curve for whoever takes it. With a keyboard, Tab to the room: the arrow keys move a cross, Enter begins the walk and adds each corner, and Enter twice or Tab keeps it.
 - **Write the melody.** Click or sweep across the grid, and click a note to erase it. The arrow keys, Delete and Enter work there too.
 - **Choose where they meet.** Click the star above a note. That note can't be erased while it has the star.
-- **Keep it.** The browser remembers one piece. Share gives a link, a WAV file or a MIDI file, and Pieces has four examples and an empty room.
+- **Keep it.** The browser remembers one piece, even through a crash, and all its tabs share that. Undo lasts until you leave the page or make a change in another tab. Share gives a link, a WAV file or a MIDI file, and Pieces has four examples and an empty room.
 
 A walk is divided evenly among the melody's eighth notes, so where it goes matters, and how fast you drew it doesn't. The pace is the tempo in the middle of the room, and the two corners are 2.5 times quicker and slower.
 
@@ -30,9 +30,9 @@ The rules are in site/src/rules, which has no vars or views. Time there is in wh
 
 ### The marked note begins at the same instant in all voices
 
-**Proved.** Every piece has a marked note and a score. That note starts at the same microsecond for every twin, in the score and in the tones that are made from it, with no tempo curve bent to get it there (melody.stet, score.stet, tones.stet). The player moves all the tones of a stretch onto the speaker's clock by the same amount (player.stet).
+**Proved.** Every piece has a marked note and a score. That note starts at the same microsecond for every twin, in the score and in the tones that are made from it, with no tempo curve bent to get it there (melody.stet, score.stet, tones.stet). The player moves all the tones of a stretch onto the speaker's clock by the same amount, and hands them over in order of time (player.stet).
 
-**Only tested:** that they sound together, live and in the WAV file, and fall on one MIDI tick.
+**Only tested:** that they sound together, live and in the WAV file, and fall on one MIDI tick. Live, a device has to build a stretch's first tones within 50 ms, or they're late.
 
 ### Each twin plays every note once per pass, in order
 
@@ -41,18 +41,19 @@ The rules are in site/src/rules, which has no vars or views. Time there is in wh
 - A twin's tones for a whole pass are the melody's notes, each once and in order, in its own octave and instrument. The tones of all the twins are just those (tones.stet).
 - A pass is played in stretches. Each follows on from the last even if the page stalls, and cutting a pass up loses, doubles and reorders no tone (pass.stet, tones.stet).
 - The place that a pass gives for a pause is after every note that has begun, and after no other (pass.stet).
+- The player begins each stretch where the last one ended, and doesn't end a pass by itself until it has all been dealt. Pause asks the pass for its place, and that or any other jump tells the speaker to hush (player.stet).
 - For each stretch, the speaker is asked for just its tones, each once. Once it's been woken, it hands each to the synthesizer with its time unchanged. The only other thing that the speaker plays is a note that's being tried out (player.stet, speaker.stet, app.stet).
 - A recording hands each tone of the pass to the synthesizer once, at its time in its batch, and puts each batch at its time in the pass (recording.stet).
 
 **Only tested:**
 
-- that the player keeps its pass from one stretch to the next, and silences and restarts it through pauses, rewinds, repeats and edits
+- that the player deals often enough, from the piece in the room, and goes on from the right place after pauses, rewinds, repeats and edits
 - which pitch each degree of a scale has
 - the sound that the synthesizer makes, and the bytes of the MIDI and WAV files
 
 ### Redrawing one walk changes no other twin's tempo curve
 
-**Proved.** A redraw changes one walk and nothing else in the piece (piece.stet). The buttons for a walk can only redraw the chosen twin. A move of the pointer in the room can only do that to a draft, which began as the saved piece (studio.stet, twin_controls.stet, drawing.stet). Entrances are never stored, so they're worked out afresh for each change.
+**Proved.** A redraw changes one walk and nothing else in the piece (piece.stet). The buttons for a walk can only redraw the chosen twin. A move of the pointer in the room can only do that to a draft, which began as the saved piece. The room's keys can do the same, and keep the draft (studio.stet, twin_controls.stet, drawing.stet, plotting.stet). Entrances are never stored, so they're worked out afresh for each change.
 
 **Only tested:** that a press chooses the twin under it, that letting go keeps the draft, and that what's kept is saved, with another tab open too.
 
@@ -64,9 +65,9 @@ The rules are in site/src/rules, which has no vars or views. Time there is in wh
 
 ### The rest
 
-A link or a saved piece is checked as it's read, and refused if it would break a rule of the melody, the walks or the twins. The pictures and figures, the other gestures, Undo, saving and links are only tested.
+A link or a saved piece is checked as it's read, and refused if it would break a rule of the melody, the walks or the twins. The page then says so. A link has no checksum, so damage that spells another piece opens that one. The pictures and figures, the other gestures, Undo, saving and links are only tested.
 
-The scripts in test/ run the built page in Chromium. live_sound.mjs listens to its samples through Play, Pause and Rewind, and first_touch.mjs touches it while the browser is still holding sound back. Neither has a real phone or loudspeaker, and the instruments were balanced by measurement and not by ear.
+The scripts in test/ run the built page in Chromium. live_sound.mjs listens to its samples through Play, Pause and Rewind, and first_touch.mjs touches it while the browser is still holding sound back. lost_release.mjs lets go of the mouse without telling the page, and crash.mjs kills the browser after a change. None has a real phone or loudspeaker, and the instruments were balanced by measurement and not by ear.
 
 ## The code
 
