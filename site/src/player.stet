@@ -165,7 +165,6 @@ fn play_stretch(piece: Piece, score: Score, edit pass: Pass, now: Micros, lookah
   stretch = pass.deal(now, lookahead)
   due = tones.of_all_twins(piece, score, stretch).sorted_by(tone => tone.start)
   for done, tone in due {
-    invariant Speaker.play.calls.size == done
     invariant identical(Speaker.play.calls.map(call => call.args.tone), due[..done])
 
     Speaker.play(tone, pass.origin + tone.start)
