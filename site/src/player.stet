@@ -35,7 +35,7 @@ pub fn play() {
 }
 
 pub fn pause() {
-  // Playing will go on from the place that the pass gives for this moment.
+  // It seeks to the place that the pass gives for this moment.
   claim old @current_pass is none or seek.calls.size == 1
   claim before seek(time) {
     old @current_pass is some(pass) and last Speaker.now returned now and time == pass.position(now)
