@@ -1,7 +1,7 @@
-import test_tabs { BrowserTab, css }
+import test_tabs { BrowserTab, css, open_tab }
 import ../helpers {
   FakeSpeaker, Reel, Tape, entrances, expect_only_redrawn, heard_from, listen, open_trio, pitches,
-  tempos,
+  saved_piece, tempos,
 }
 import ../sound/speaker { Speaker }
 
@@ -59,6 +59,67 @@ test "Quicker and Slower go the way that they say" {
   (label, expected) = each(("Quicker", "132 bpm"), ("Slower", "109 bpm"))
   tab.click(label)
   expect tempos(tab)[1] == expected
+}
+
+fn click_times(tab: BrowserTab, label: Str, times: Int) {
+  for _ in 0..times { tab.click(label) }
+}
+
+test "Quicker and Slower keep the shape of a walk that meets a wall" {
+  others: List<Text> = ["56–203 bpm", "76–182 bpm", "85–184 bpm"]
+  tab = open_tab("/")
+  for (label, times, expected) in [
+    ("Speed up", 1, "69–194 bpm"),
+    ("Quicker", 3, "93–267 bpm"),
+    ("Slower", 3, "69–194 bpm"),
+  ] {
+    for _ in 0..times {
+      tab.click(label)
+      expect tempos(tab)[1..] == others
+    }
+
+    expect tempos(tab)[0] == expected
+  }
+}
+
+test "a press that would pass the tiny corner is refused, and isn't a step to undo" {
+  tab = open_tab("/")
+  tab.click("Speed up")
+  click_times(tab, "Quicker", 2)
+  after_two = saved_piece(tab)
+  tab.click("Quicker")
+  after_three = saved_piece(tab)
+  expect tab.count(css(".toast")) == 0
+  tab.click("Quicker")
+  expect tempos(tab)[0] == "93–267 bpm" and saved_piece(tab) == after_three
+  expect tab.is_visible("Ada can go no quicker.")
+  tab.click("Undo")
+  expect saved_piece(tab) == after_two
+}
+
+test "a twin who stands still slides along the wall to the huge corner, and no further" {
+  tab = open_tab("/")
+  tab.click("Stand still")
+  expect tempos(tab)[0] == "116 bpm"
+  click_times(tab, "Slower", 9)
+  expect tempos(tab)[0] == "47 bpm" and tab.count(css(".toast")) == 0
+  tab.click("Slower")
+  expect tempos(tab)[0] == "47 bpm" and tab.is_visible("Ada can go no slower.")
+  click_times(tab, "Quicker", 9)
+  expect tempos(tab)[0] == "116 bpm"
+}
+
+test "a refused press leaves the pass playing" {
+  tab = open_trio()
+  (name, label, refusal) =
+    each(("ada", "Quicker", "Ada can go no quicker."), ("eve", "Slower", "Eve can go no slower."))
+  tab.click(css(".member.twin-{name}"))
+  tab.click("Play")
+  listen(1s)
+  tab.click(label)
+  expect tab.is_visible(refusal) and tab.is_disabled("Undo")
+  listen(3s)
+  expect pitches(:eve) == [48, 50, 52, 55, 57]
 }
 
 test "there are from two to six twins, and a new one is chosen" {
