@@ -7,7 +7,7 @@ import ../rules/walk { Walk }
 import ../studio
 
 // How far Quicker and Slower move a walk, which changes its tempo by about a tenth.
-const nudge = 55.0
+const nudge = 55
 
 pub view TwinControls() {
   twin = studio.chosen_twin

@@ -130,4 +130,9 @@ pub fn Walk.moved(self, by: Vector) -> Walk {
 }
 
 // The same walk, moved toward the huge corner, or toward the tiny one if `distance` is negative.
-pub fn Walk.shifted(self, distance: F64) -> Walk { @moved(Vector(distance, distance)) }
+pub fn Walk.shifted(self, distance: Int) -> Walk {
+  // Every part goes the same distance along the slant.
+  claim every i, spot in result.spots { spot.depth() == @spots[i].depth() + 2 * distance }
+
+  @moved(Vector(F64(distance), F64(distance)))
+}
