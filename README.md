@@ -14,6 +14,7 @@ It's written in Stet, whose pages are experimental, and has been tried only in C
 
 - **Listen.** Press Play or Space. "Hear them meet" starts up to three seconds before the star. Drag across the tangle to move through time.
 - **Draw a walk.** Lead a twin around, or choose one and draw on the floor. It sings as it goes, and Escape gives the walk up. There are ready-made walks under the list of twins, each with the same tempo curve for whoever takes it. With a keyboard, Tab to the room: the arrow keys move a cross, Enter begins the walk and adds each corner, and Enter twice or Tab keeps it.
+- **Try a tempo.** Quicker and Slower move the whole walk along the slant, by about a tenth of its tempo, and a part that meets a wall slides along it. If any part would have to go beyond the tiny or the huge corner, the press changes nothing, and the page says so.
 - **Write the melody.** Click or sweep across the grid, and click a note to erase it. The arrow keys, Delete and Enter work there too.
 - **Choose where they meet.** Click the star above a note. That note can't be erased while it has the star.
 - **Keep it.** The browser remembers one piece, even through a crash, and all its tabs share that. Undo lasts until you leave the page or make a change in another tab. Share gives a link, a WAV file or a MIDI file, and Pieces has four examples and an empty room.
@@ -62,6 +63,12 @@ The rules are in site/src/rules, which has no vars or views. Time there is in wh
 **Proved.** That holds for any two spots, and no part of the floor is flat (room.stet). Each step takes the time of a spot on the right one of the walk's 48 legs. So a walk that heads for the huge corner never speeds up, one that heads for the tiny corner never slows down, and one straight across keeps its tempo (walk.stet).
 
 **Only tested:** turning a drawn line into a walk, which rounds it to a thousandth of the room, where on its leg a step falls, that the twin is drawn there, and that a piece gives each twin the curve of its own walk.
+
+### Quicker and Slower keep a curve's shape
+
+**Proved.** A press moves every spot of the walk the same distance along the slant, and is refused just when one would pass a corner. A refused press redraws nothing (room.stet, walk.stet, twin_controls.stet). The opposite move is then always allowed, and each step gets its time back, to within a two-thousandth of the slant (walk.stet). A slide along a wall isn't undone, so the line on the floor may differ.
+
+**Only tested:** how far and which way each button goes, and that a refusal says so and leaves Undo and playback alone.
 
 ### The rest
 

@@ -1,13 +1,18 @@
 // The chosen twin's sound, and the ways to change its walk without drawing.
 import icons { Icon }
 import random
+import widgets/toasts
+import ../rules/room { Shift }
 import ../rules/routes { Route }
 import ../rules/twin { Instrument, Register, Twin }
 import ../rules/walk { Walk }
 import ../studio
 
 // How far Quicker and Slower move a walk, which changes its tempo by about a tenth.
-const nudge = 55
+table Nudge | distance: Shift {
+  quicker   | -55
+  slower    | 55
+}
 
 pub view TwinControls() {
   twin = studio.chosen_twin
@@ -55,10 +60,10 @@ view WalkButtons(twin: Twin) {
     }
   </div>
   <div class="row">
-    <button class="ghost small" on.click={studio.set_walk(twin.walk.shifted(-nudge))}>
+    <button class="ghost small" on.click={nudge(twin, :quicker)}>
       <Icon name={icons.rabbit}/>"Quicker"
     </button>
-    <button class="ghost small" on.click={studio.set_walk(twin.walk.shifted(nudge))}>
+    <button class="ghost small" on.click={nudge(twin, :slower)}>
       <Icon name={icons.turtle}/>"Slower"
     </button>
     <button class="ghost small" on.click={studio.set_walk(twin.walk.reversed())}>
@@ -68,6 +73,18 @@ view WalkButtons(twin: Twin) {
       <Icon name={icons.dices}/>"Wander"
     </button>
   </div>
+}
+
+fn nudge(twin: Twin, way: Nudge) {
+  // The walk is shifted whole, or else it's left alone.
+  claim studio.set_walk.calls.size == if twin.walk.shifted(way.distance) is none { 0 } else { 1 }
+  claim before studio.set_walk(walk) { twin.walk.shifted(way.distance) == walk }
+
+  if twin.walk.shifted(way.distance) is some(walk) {
+    studio.set_walk(walk)
+  } else {
+    toasts.show("{twin.name.label} can go no {way.name}.")
+  }
 }
 
 pub fn random_walk() -> Walk {

@@ -21,6 +21,7 @@ pub const shortest_step = second / 20
 pub const longest_step = 3 * second / 2
 
 pub type Coordinate = Int where 0 <= it <= floor_width
+pub type Shift = Int where -floor_width <= it <= floor_width
 
 // The beats a minute of a twin who stands in the middle of the room.
 pub type Pace = Int where slowest_pace <= it <= quickest_pace
@@ -43,6 +44,22 @@ pub fn Spot.point(self) -> Vector { Vector(F64(@x), F64(@y)) }
 
 // How far along the slant this is, from the tiny corner.
 pub fn Spot.depth(self) -> Int { @x + @y }
+
+// Adds `distance` to both x and y. A spot that meets a wall slides along it instead, until it has
+// gone as far along the slant. Returns none if that's beyond the tiny or the huge corner.
+pub fn Spot.shifted(self, distance: Shift) -> Spot? {
+  claim if result is some(spot) { spot.depth() == @depth() + 2 * distance }
+
+  // It keeps to its line, unless it ends up at a wall.
+  claim if result is some(spot) {
+    spot.x - spot.y == @x - @y or min(spot.x, spot.y) == 0 or max(spot.x, spot.y) == floor_width
+  }
+
+  depth = @depth() + 2 * distance
+  if not (0 <= depth <= 2 * floor_width) { return none }
+  x = (@x + distance).clamp(max(depth - floor_width, 0), min(depth, floor_width))
+  Spot { x, y: depth - x }
+}
 
 // This ratio stays close to an exponential, so a stride changes the tempo by about the same
 // musical amount anywhere in the room, and it needs only whole numbers.

@@ -2,12 +2,12 @@
 // has, so it's also the twin's tempo curve.
 import json { Json }
 import ./melody { StepCount }
-import ./room { Micros, Pace, Spot }
+import ./room { Micros, Pace, Shift, Spot }
 import ./vector { Vector }
 
 pub const leg_count = 48
 
-// The spots are evenly spaced along the line that was drawn, however fast the hand moved.
+// The spots begin evenly spaced along the line that was drawn, however fast the hand moved.
 pub type Walk { pub readonly spots: List<Spot> }
   claim @spots.size == leg_count + 1
 
@@ -95,6 +95,9 @@ fn part_way(from: Spot, to: Spot, part: Int, whole: Int) -> Spot {
   claim is_between(result.x, from.x, to.x) and is_between(result.y, from.y, to.y)
   claim is_between(result.depth(), from.depth(), to.depth())
 
+  // Apart from rounding, its depth doesn't depend on where the two spots are across the slant.
+  claim 0 <= result.depth() - (from.depth() * (whole - part) + to.depth() * part) / whole <= 1
+
   Spot {
     x: (from.x * (whole - part) + to.x * part + whole / 2) / whole,
     y: (from.y * (whole - part) + to.y * part + (whole - 1) / 2) / whole,
@@ -130,9 +133,37 @@ pub fn Walk.moved(self, by: Vector) -> Walk {
 }
 
 // The same walk, moved toward the huge corner, or toward the tiny one if `distance` is negative.
-pub fn Walk.shifted(self, distance: Int) -> Walk {
-  // Every part goes the same distance along the slant.
-  claim every i, spot in result.spots { spot.depth() == @spots[i].depth() + 2 * distance }
+// Returns none if any part would have to go beyond that corner.
+pub fn Walk.shifted(self, distance: Shift) -> Walk? {
+  claim (result is none) == any spot in @spots {
+    not (0 <= spot.depth() + 2 * distance <= 2 * room.floor_width)
+  }
 
-  @moved(Vector(F64(distance), F64(distance)))
+  // Every part goes the same distance along the slant.
+  claim if result is some(walk) {
+    every i, spot in walk.spots { spot.depth() == @spots[i].depth() + 2 * distance }
+  }
+
+  var spots = List<Spot>()
+  for spot in @spots { spots.push(try spot.shifted(distance)) }
+
+  Walk { spots }
+}
+
+// After a shift, the opposite one is allowed, and gives back the tempo curve. A slide along a wall
+// isn't undone, so a step may be timed from a depth that was rounded the other way.
+pub proof fn a_shift_is_undone(walk: Walk, distance: Shift, step: Int, step_count: StepCount) {
+  require 0 <= step < step_count
+
+  spec was = walk.mid_step(step, step_count).depth()
+  claim if walk.shifted(distance) is some(there) {
+    there.shifted(-distance) is some(back)
+      and was - 1 <= back.mid_step(step, step_count).depth() <= was + 1
+  }
+
+  if walk.shifted(distance) is some(there) and there.shifted(-distance) is some(back) {
+    spec leg = (2 * step + 1) * leg_count / (2 * step_count)
+    prove back.spots[leg].depth() == walk.spots[leg].depth()
+    prove back.spots[leg + 1].depth() == walk.spots[leg + 1].depth()
+  }
 }

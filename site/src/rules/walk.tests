@@ -32,8 +32,8 @@ test "walking to the huge corner slows every step, and walking back quickens it"
 }
 
 test "a shifted walk stays in the room" {
-  walk = Walk.along([spot(20, 500), spot(980, 500)]).shifted(60)
-  expect (walk.spot_at(0.0), walk.spot_at(1.0)) == (spot(80, 560), spot(1000, 560))
+  walk = Walk.along([spot(20, 500), spot(980, 500)]).shifted(60) else panic("it has room")
+  expect (walk.spot_at(0.0), walk.spot_at(1.0)) == (spot(80, 560), spot(1000, 600))
 }
 
 // Here each step's middle is halfway between two spots, so that rounding has ties to break.
