@@ -9,7 +9,7 @@ import { extname, join } from "node:path"
 const contentTypes = { ".html": "text/html", ".js": "text/javascript", ".svg": "image/svg+xml" }
 const timeLimitMs = 120_000
 
-const standingAt = place => ({ spots: Array(49).fill({ x: place, y: place }) })
+export const standingAt = place => ({ spots: Array(49).fill({ x: place, y: place }) })
 
 // The trio of site/src/rules/fixtures.tests, which has a table of its times.
 const trio = {
@@ -23,9 +23,11 @@ const trio = {
   ],
 }
 
-// Gives `steps` a tab on the trio, in a new browser. `prepare` runs there before the page does.
+export const withTrio = (prepare, steps) => withPiece(trio, prepare, steps)
+
+// Gives `steps` a tab on the piece, in a new browser. `prepare` runs there before the page does.
 // `steps` also gets a function that kills the browser, starts it again and gives a new tab.
-export async function withTrio(prepare, steps) {
+export async function withPiece(piece, prepare, steps) {
   const server = createServer(serveSite).listen(0, "127.0.0.1")
   await once(server, "listening")
   const profile = await mkdtemp(join(tmpdir(), "twins-"))
@@ -37,7 +39,7 @@ export async function withTrio(prepare, steps) {
     const tab = await newTab(connect(browser))
 
     // The page takes this for a piece that an earlier version saved.
-    const source = `localStorage.piece ??= '${JSON.stringify(trio)}'; (${prepare})()`
+    const source = `localStorage.piece ??= '${JSON.stringify(piece)}'; (${prepare})()`
     await tab.send("Page.enable")
     await tab.send("Page.addScriptToEvaluateOnNewDocument", { source })
     await tab.send("Page.navigate", { url: `http://127.0.0.1:${server.address().port}/` })
@@ -54,7 +56,8 @@ export async function withTrio(prepare, steps) {
 
   try {
     const tab = await start()
-    await tab.until(() => document.querySelectorAll(".walker").length == 3)
+    const hasTwins = count => document.querySelectorAll(".walker").length == count
+    await tab.until(hasTwins, piece.twins.length)
     return await steps(tab, crash)
   } finally {
     browser.kill()
@@ -129,9 +132,9 @@ async function newTab(command) {
     return result.value
   }
 
-  async function until(condition) {
+  async function until(condition, ...args) {
     const deadline = Date.now() + 30_000
-    while (!(await run(condition))) {
+    while (!(await run(condition, ...args))) {
       if (Date.now() > deadline) throw new Error(`This never came true: ${condition}`)
       await new Promise(resolve => setTimeout(resolve, 20))
     }

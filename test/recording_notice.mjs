@@ -1,0 +1,52 @@
+#!/usr/bin/env node
+// A recording takes real time, which a page test's clock doesn't count.
+import assert from "node:assert/strict"
+import { test } from "node:test"
+import { standingAt, withPiece } from "./support/chromium.mjs"
+
+const recording = "Recording one pass…"
+
+const longestPiece = {
+  melody: { steps: Array.from({ length: 48 }, (_, step) => step % 12), mark: 24 },
+  scale: "major",
+  pace: 50,
+  twins: ["ada", "bob", "eve", "otto", "pip", "viv"]
+    .map(name => ({ name, walk: standingAt(1000), instrument: "harp", register: "middle" })),
+}
+
+// This runs in the page. `story` has each notice as it comes and goes, and each file as it's made.
+function watchNotices() {
+  window.story = []
+  let showing = []
+  new MutationObserver(() => {
+    const now = [...document.querySelectorAll(".toast")]
+      .map(toast => toast.innerText.split("\n")[0])
+    for (const text of showing) if (!now.includes(text)) story.push(`gone: ${text}`)
+    for (const text of now) if (!showing.includes(text)) story.push(text)
+    showing = now
+  }).observe(document, { childList: true, subtree: true })
+
+  const createObjectURL = URL.createObjectURL
+  URL.createObjectURL = file => {
+    story.push("a file")
+    return createObjectURL(file)
+  }
+}
+
+async function downloadSound(tab) {
+  await tab.send("Page.setDownloadBehavior", { behavior: "deny" })
+  await tab.click("[aria-label=Share]")
+  await tab.until(() => document.querySelector("[role=menuitem]")?.checkVisibility())
+  await tab.click("[role=menuitem]:nth-of-type(2)")
+}
+
+async function expectStory(tab, expected) {
+  await tab.until(length => story.length >= length, expected.length)
+  assert.deepEqual(await tab.run(() => story), expected)
+}
+
+test("the longest piece has a notice until its file is handed over", () =>
+  withPiece(longestPiece, watchNotices, async tab => {
+    await downloadSound(tab)
+    await expectStory(tab, [recording, "a file", `gone: ${recording}`])
+  }))
