@@ -2,9 +2,10 @@
 // A recording takes real time, which a page test's clock doesn't count.
 import assert from "node:assert/strict"
 import { test } from "node:test"
-import { standingAt, withPiece } from "./support/chromium.mjs"
+import { standingAt, withPiece, withTrio } from "./support/chromium.mjs"
 
 const recording = "Recording one pass…"
+const failure = "The sound couldn't be recorded."
 
 const longestPiece = {
   melody: { steps: Array.from({ length: 48 }, (_, step) => step % 12), mark: 24 },
@@ -50,3 +51,46 @@ test("the longest piece has a notice until its file is handed over", () =>
     await downloadSound(tab)
     await expectStory(tab, [recording, "a file", `gone: ${recording}`])
   }))
+
+// This runs in the page. The browser's `nth` rendering from now meets with trouble.
+function spoilRendering(trouble, nth) {
+  const error = new DOMException("There's no memory left.", "NotSupportedError")
+  const Context = OfflineAudioContext
+  let count = 0
+  window.OfflineAudioContext = function (...args) {
+    const context = new Context(...args)
+    if (++count < nth) return context
+    window.OfflineAudioContext = Context
+    if (trouble == "can't begin") throw error
+    context.startRendering = async () => {
+      if (trouble == "fails") throw error
+      await new Promise(resolve => setTimeout(resolve, 11_000))
+      return Context.prototype.startRendering.call(context)
+    }
+    return context
+  }
+}
+
+test("the notice outlasts a stall, and a second recording that's asked for meanwhile", () =>
+  withTrio(watchNotices, async tab => {
+    await tab.run(spoilRendering, "stalls", 1)
+    await downloadSound(tab)
+    await downloadSound(tab)
+    await expectStory(tab, [recording, "a file", "a file", `gone: ${recording}`])
+  }))
+
+// The trio takes three renderings: one for the whole, and two batches.
+for (const trouble of ["can't begin", "fails"]) {
+  for (const nth of [1, 2, 3]) {
+    test(`if rendering ${nth} ${trouble}, the page says so, and the next recording works`, () =>
+      withTrio(watchNotices, async tab => {
+        await tab.run(spoilRendering, trouble, nth)
+        await downloadSound(tab)
+        await tab.until(it => story.includes(it), failure)
+        await tab.until(it => !document.body.innerText.includes(it), recording)
+        await tab.run(() => { story = [] })
+        await downloadSound(tab)
+        await expectStory(tab, [recording, "a file", `gone: ${recording}`])
+      }))
+  }
+}
