@@ -17,7 +17,7 @@ It's written in Stet, whose pages are experimental, and has been tried only in C
 - **Try a tempo.** Quicker and Slower move the whole walk along the slant, by about a tenth of its tempo, and a part that meets a wall slides along it. If any part would have to go beyond the tiny or the huge corner, the press changes nothing, and the page says so.
 - **Write the melody.** Click or sweep across the grid, and click a note to erase it. The arrow keys, Delete and Enter work there too.
 - **Choose where they meet.** Click the star above a note. That note can't be erased while it has the star.
-- **Keep it.** The browser remembers one piece, even through a crash, and all its tabs share that. Undo lasts until you leave the page or make a change in another tab. Share gives a link, a WAV file or a MIDI file, and Pieces has four examples and an empty room.
+- **Keep it.** The browser remembers one piece, even through a crash, and all its tabs share that. Undo lasts until you leave the page or make a change in another tab. Share gives a link, a WAV file or a MIDI file, and Pieces has four examples and an empty room. A WAV file can take several seconds, so a notice stays up until it's handed over, and another says if the recording fails.
 
 A walk is divided evenly among the melody's eighth notes, so where it goes matters, and how fast you drew it doesn't. The pace is the tempo in the middle of the room, and the two corners are 2.5 times quicker and slower.
 
@@ -74,7 +74,7 @@ The rules are in site/src/rules, which has no vars or views. Time there is in wh
 
 A link or a saved piece is checked as it's read, and refused if it would break a rule of the melody, the walks or the twins. The page then says so. A link has no checksum, so damage that spells another piece opens that one. The pictures and figures, the other gestures, Undo, saving and links are only tested.
 
-The scripts in test/ run the built page in Chromium. live_sound.mjs listens to its samples through Play, Pause and Rewind, and first_touch.mjs touches it while the browser is still holding sound back. lost_release.mjs lets go of the mouse without telling the page, and crash.mjs kills the browser after a change. None has a real phone or loudspeaker, and the instruments were balanced by measurement and not by ear.
+The scripts in test/ run the built page in Chromium. live_sound.mjs listens to its samples through Play, Pause and Rewind, and first_touch.mjs touches it while the browser is still holding sound back. lost_release.mjs lets go of the mouse without telling the page, and crash.mjs kills the browser after a change. recording_notice.mjs records the longest piece, and makes other recordings stall and fail. None has a real phone or loudspeaker, and the instruments were balanced by measurement and not by ear.
 
 ## The code
 

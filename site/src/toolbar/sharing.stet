@@ -1,6 +1,7 @@
 // Taking the piece out of the page.
 import browser
 import router
+import tasks
 import widgets/toasts
 import ../formats/link
 import ../formats/midi
@@ -25,7 +26,18 @@ pub fn download_midi() {
 pub action download_sound() {
   queue if running
 
-  toasts.show("Recording one pass…", duration: 2s)
-  file = await recording.record(copy studio.piece)
+  // The browser may throw, as when it's short of memory, and that's a panic.
+  piece = copy studio.piece
+  file = await tasks.isolated(() => await recording.record(piece)) catch _ {
+    return toasts.show("The sound couldn't be recorded.", kind: :error, duration: 0s)
+  }
+
   Files.download(File([Uint8Array(file)], "twins.wav", type: "audio/wav"))
+}
+
+// Only a toast with a button can be taken down, which happens as this task stops.
+task announce_recording {
+  run while download_sound.running
+
+  _ = await toasts.show_with_button("Recording one pass…", "Hide", duration: 0s)
 }
