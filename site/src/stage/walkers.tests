@@ -1,4 +1,4 @@
-import test_tabs { css }
+import test_tabs { BrowserTab, css, open_tab }
 import ../helpers { FakeSpeaker, Reel, Tape, listen, open_trio }
 import ../sound/speaker { Speaker }
 
@@ -34,4 +34,25 @@ test "a walking twin is on its star at the meeting" {
   expect tab.texts(css("#meeting")) == ["They meet on note 5 at 3.75 s."]
   expect tab.attribute(css(".walker.twin-ada"), "transform") == place
   expect tab.attribute(css(".trail.twin-ada .star"), "transform") == "{place} scale(1.5)"
+}
+
+fn click_at(tab: BrowserTab, x: F64, y: F64) {
+  tab.point_at(css("#room"), x, y)
+  tab.pointer_down()
+  tab.pointer_up()
+}
+
+test "of two twins in the middle of the floor, the chosen one is in front, and takes a click" {
+  tab = open_tab("/")
+  tab.click("Pieces")
+  tab.click("Empty room")
+  for name in ["ada", "bob"] {
+    tab.click(css(".member.twin-{name}"))
+    for _ in 0..2 { tab.press_in(css(".keys"), "enter") }
+  }
+
+  tab.click(css(".member.twin-ada"))
+  expect tab.count(css(".walker.twin-bob + .walker.twin-ada")) == 1
+  click_at(tab, 494.0, 340.0)
+  expect tab.is_visible("Remove Ada")
 }
