@@ -52,9 +52,11 @@ pub fn heard_from(name: Name) -> List<Sounding> { Tape.heard().filter(it => it.t
 
 pub fn pitches(name: Name) -> List<Int> { heard_from(name).map(it => it.tone.pitch) }
 
-pub fn open_trio() -> BrowserTab {
+pub fn open_trio() -> BrowserTab { open_piece(trio()) }
+
+pub fn open_piece(piece: Piece) -> BrowserTab {
   tab = open_tab("/")
-  tab.store(:unsent, "piece", json.encode(trio()))
+  tab.store(:unsent, "piece", json.encode(piece))
   tab.reload()
   tab.set_frame_rate(20)
   tab

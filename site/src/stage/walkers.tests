@@ -1,5 +1,7 @@
 import test_tabs { BrowserTab, css, open_tab }
-import ../helpers { FakeSpeaker, Reel, Tape, listen, open_trio }
+import ../helpers { FakeSpeaker, Reel, Tape, listen, open_piece, open_trio }
+import ../rules/fixtures { trio }
+import ../rules/piece { Piece }
 import ../sound/speaker { Speaker }
 
 with test_tabs, Tape = Reel {}, Speaker = FakeSpeaker {}
@@ -55,4 +57,36 @@ test "of two twins in the middle of the floor, the chosen one is in front, and t
   expect tab.count(css(".walker.twin-bob + .walker.twin-ada")) == 1
   click_at(tab, 494.0, 340.0)
   expect tab.is_visible("Remove Ada")
+}
+
+// A twin stands on each spot, in the order of their names.
+fn crowd(spots: [Spot]) -> Piece {
+  var piece = trio()
+  for i, spot in spots {
+    walk = fixtures.standing_at(spot.x, spot.y)
+    if i < piece.twins.size { piece.redraw(i, walk) } else { piece.add_twin(walk) }
+  }
+
+  piece
+}
+
+// A hand never puts two twins on the very same spot, so they're also tried a little apart.
+test "whichever of six twins on one spot is chosen, a press there takes that one" {
+  set_time_limit(120s)
+  (x, y) = each((0, 0), (500, 500), (1000, 975))
+  spread = each(0, 5)
+  tab = open_piece(crowd(List.filled_by(6, i => Spot { x, y: y + spread * i })))
+  for name in Name.all {
+    tab.click(css(".member.twin-{name.name}"))
+    feet = Spot { x, y }
+    click_at(tab, project(feet).x, project(feet).y - 0.05 * F64(feet.size()))
+    expect tab.is_visible("Remove {name.label}")
+  }
+}
+
+test "a twin who's clearly nearer still stands in front of the chosen one" {
+  tab = open_piece(crowd([Spot { x: 500, y: 400 }, room.middle]))
+  expect tab.is_visible("Remove Ada")
+  click_at(tab, 494.0, 320.0)
+  expect tab.is_visible("Remove Bob")
 }
