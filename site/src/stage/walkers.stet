@@ -12,6 +12,9 @@ import ./pose { Pose, afterglow }
 const ripple_lasts = 7 * second / 10
 const spotlight_lasts = 2 * second
 
+// Feet that are this close in the picture's height look to be on one spot. It's a shadow's depth.
+const spot_depth = 12.0
+
 data Walker { key name: Name, spot: Spot, pose: Pose }
 
 live walkers = List.filled_by(studio.piece.twins.size, i => walker_now(i))
@@ -31,6 +34,11 @@ fn walker_now(i: Int) -> Walker {
   Walker { name: twin.name, spot: twin.walk.spot_at(now.progress), pose: now }
 }
 
+// Nearer twins are drawn over the others, but the chosen one comes in front of any on its own spot.
+fn nearness(walker: Walker) -> F64 {
+  project(walker.spot).y + if walker.name == studio.chosen_twin.name { spot_depth } else { 0.0 }
+}
+
 pub live meeting_glow = if player.has_begun {
   afterglow(player.position - studio.score.meeting, spotlight_lasts)
 } else {
@@ -42,7 +50,7 @@ pub view Walkers() {
     if player.has_begun { <Ripples twin={twin} part={studio.score.parts[i]}/> }
   }
   if @meeting_glow > 0.0 { <Spotlights/> }
-  for walker in @walkers.sorted_by(walker => project(walker.spot).y) {
+  for walker in @walkers.sorted_by(walker => nearness(walker)) {
     <g
       class="walker twin-{walker.name.name}"
       class.silent={player.has_begun and walker.pose.presence != :walking}
