@@ -90,3 +90,9 @@ test "a twin who's clearly nearer still stands in front of the chosen one" {
   click_at(tab, 494.0, 320.0)
   expect tab.is_visible("Remove Bob")
 }
+
+test "a star in the huge corner is clear of the words there" {
+  tab = open_trio()
+  tab.resize(each(1280, 390), 800)
+  expect not tab.bounding_box(css(".twin-eve .star")).overlaps(tab.bounding_box(css(".huge")))
+}
