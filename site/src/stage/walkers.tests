@@ -96,3 +96,17 @@ test "a star in the huge corner is clear of the words there" {
   tab.resize(each(1280, 390), 800)
   expect not tab.bounding_box(css(".twin-eve .star")).overlaps(tab.bounding_box(css(".huge")))
 }
+
+// Pointing at an element fails if another is in the way.
+test "nothing along the front wall covers those words, even as the twins meet" {
+  set_time_limit(120s)
+  tab = open_piece(crowd(List.filled_by(6, i => Spot { x: 1000 - 60 * i, y: 1000 })))
+  tab.resize(each(1280, 390), 800)
+  tab.click("Meet on note 1")
+  tab.press_in(css("#tangle"), "right")
+  expect tab.count(css(".spotlight")) == 6
+  words = tab.bounding_box(css(".huge"))
+  for i in 1..8 {
+    tab.point_at(css(".huge"), words.width * F64(i) / 8.0, words.height / 3.0)
+  }
+}
