@@ -16,7 +16,16 @@
 
 text { fill: var(--muted-foreground); font-family: var(--font-heading); font-style: italic }
 .tiny { font-size: 19px; text-anchor: middle }
-.huge { font-size: 26px; text-anchor: end }
+
+/* The dark edge keeps these words readable on a star or a spotlight. */
+.huge {
+  font-size: 26px;
+  text-anchor: end;
+  stroke: var(--night);
+  stroke-width: 0.3em;
+  stroke-linejoin: round;
+  paint-order: stroke;
+}
 
 @container (max-width: 500px) {
   .tiny { font-size: 30px }

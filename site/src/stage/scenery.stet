@@ -15,8 +15,14 @@ pub view Scenery() {
     <Casement wall={back_wall} from={0.24} to={0.36}/>
     <Casement wall={back_wall} from={0.62} to={0.84}/>
     <Floor/>
+  </g>
+}
+
+// These are drawn over the twins and their stars, which can reach past the floor's edge.
+pub view CornerLabels() {
+  <g aria-hidden="true">
     <text class="tiny" x="180" y="120">"tiny and quick"</text>
-    <text class="huge" x="932" y="554">"huge and slow"</text>
+    <text class="huge" x="870" y="554">"huge and slow"</text>
   </g>
 }
 

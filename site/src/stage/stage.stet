@@ -4,7 +4,7 @@ import ../svg
 import ./drawing
 import ./perspective
 import ./plotting
-import ./scenery { Scenery }
+import ./scenery { CornerLabels, Scenery }
 import ./trail { Trail }
 import ./walkers { Walkers }
 
@@ -41,6 +41,7 @@ pub view Stage() {
         <Trail twin={twin} melody={studio.piece.melody} is_chosen={twin.name == @chosen}/>
       }
       <Walkers/>
+      <CornerLabels/>
       <path
         class="cross"
         d="M-16 0H16M0 -12V12"
