@@ -37,7 +37,7 @@ pub view Stage() {
       on.pointercancel={if studio.is_dragging(:floor, event) { studio.cancel_drag() }}
     >
       <Scenery/>
-      for twin in studio.piece.twins {
+      for twin in studio.piece.twins.sorted_by(twin => twin.name == @chosen) {
         <Trail twin={twin} melody={studio.piece.melody} is_chosen={twin.name == @chosen}/>
       }
       <Walkers/>

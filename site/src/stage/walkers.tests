@@ -84,6 +84,14 @@ test "whichever of six twins on one spot is chosen, a press there takes that one
   }
 }
 
+test "the chosen twin's walk and star are drawn over the others" {
+  tab = open_trio()
+  for name in ["ada", "bob", "eve"] {
+    tab.click(css(".member.twin-{name}"))
+    expect tab.count(css(".trail ~ .trail ~ .trail.twin-{name}")) == 1
+  }
+}
+
 test "a twin who's clearly nearer still stands in front of the chosen one" {
   tab = open_piece(crowd([Spot { x: 500, y: 400 }, room.middle]))
   expect tab.is_visible("Remove Ada")
