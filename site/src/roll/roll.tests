@@ -1,4 +1,4 @@
-import test_tabs { BrowserTab, css, open_tab }
+import test_tabs { BrowserTab, css, open_blank_tab, open_tab }
 import ../helpers { FakeSpeaker, Reel, Tape, entrances, listen, open_trio, pitches }
 import ../sound/speaker { Speaker }
 
@@ -93,9 +93,9 @@ test "each twin's ring is on the note that it's playing" {
   expect tab.bounding_box(css(".place.twin-eve")) == tab.bounding_boxes(css(".note"))[2]
 }
 
-fn expect_cursor_in_sight(tab: BrowserTab) {
-  (cursor, window) = (tab.bounding_box(css(".cursor")), tab.bounding_box(css(".scroller")))
-  expect window.x - 1.0 <= cursor.x and cursor.x + cursor.width <= window.x + window.width + 1.0
+fn expect_in_sight(tab: BrowserTab, selector: Str) {
+  (box, window) = (tab.bounding_box(css(selector)), tab.bounding_box(css(".scroller")))
+  expect window.x - 1.0 <= box.x and box.x + box.width <= window.x + window.width + 1.0
 }
 
 // Six bars don't fit in a window of this width.
@@ -109,7 +109,7 @@ fn open_long_melody() -> BrowserTab {
 test "the keys can be followed to the end of a long melody" {
   tab = open_long_melody()
   for _ in 0..47 { tab.press("right") }
-  expect_cursor_in_sight(tab)
+  expect_in_sight(tab, ".cursor")
 }
 
 test "whichever key is pressed, its step is brought into sight" {
@@ -117,6 +117,36 @@ test "whichever key is pressed, its step is brought into sight" {
   for key in ["left", "right", "up", "down", "delete", "backspace", "enter"] {
     tab.scroll_by(css(".scroller"), 500.0, 0.0)
     tab.press(key)
-    expect_cursor_in_sight(tab)
+    expect_in_sight(tab, ".cursor")
   }
+}
+
+// With a touch screen, the steps are wider.
+fn blank_phone(is_touched: Bool) -> BrowserTab {
+  tab = open_blank_tab()
+  if is_touched { tab.add_touch_screen() }
+  tab.resize(390, 700)
+  tab
+}
+
+// The melody is below the first screen, so showing it would move the page.
+fn expect_star_in_sight(tab: BrowserTab) {
+  expect_in_sight(tab, ".stars :checked")
+  expect_in_sight(tab, ".note.marked")
+  expect tab.bounding_box(css(".page")).y == 0.0
+}
+
+fn open_example(tab: BrowserTab, title: Str) {
+  tab.click("Pieces")
+  tab.click(title)
+}
+
+test "on a phone, Eye to eye opens with its star in sight" {
+  tab = blank_phone(each(false, true))
+  tab.visit("/")
+  expect_star_in_sight(tab)
+  open_example(tab, "Empty room")
+  open_example(tab, "Eye to eye")
+  expect tab.is_checked("Meet on note 24")
+  expect_star_in_sight(tab)
 }
