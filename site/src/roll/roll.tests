@@ -1,5 +1,9 @@
+import json
 import test_tabs { BrowserTab, css, open_blank_tab, open_tab }
+import ../formats/link
 import ../helpers { FakeSpeaker, Reel, Tape, entrances, listen, open_trio, pitches }
+import ../rules/examples { Example }
+import ../rules/piece { Piece }
 import ../sound/speaker { Speaker }
 
 with test_tabs, Tape = Reel {}, Speaker = FakeSpeaker {}
@@ -148,5 +152,45 @@ test "on a phone, Eye to eye opens with its star in sight" {
   open_example(tab, "Empty room")
   open_example(tab, "Eye to eye")
   expect tab.is_checked("Meet on note 24")
+  expect_star_in_sight(tab)
+}
+
+fn starred_at(step: Int) -> Piece {
+  var piece = Example.eye_to_eye.piece()
+  piece.melody.write(step, 5)
+  piece.melody.move_mark(step)
+  piece
+}
+
+// After a crash, the latest save comes back a moment after the page has loaded.
+type Arrival = saved | recovered | linked_at_load | linked_later
+
+test "however a piece arrives, and wherever its star is, the star is in sight" {
+  set_time_limit(120s)
+  arrival = Arrival.all[each(0..Arrival.all.size)]
+  tab = blank_phone(true)
+  tab.visit("/")
+  for step in [47, 0, 20] {
+    piece = starred_at(step)
+    tab.store(:unsent, "piece", if arrival == :saved { json.encode(piece) } else { none })
+    tab.visit(if arrival == :linked_at_load { "/?{step}#{link.encode(piece)}" } else { "/?{step}" })
+    if arrival == :recovered { tab.store(:unsent, "piece", json.encode(piece)) }
+    if arrival == :linked_later { tab.visit("/?{step}#{link.encode(piece)}") }
+    expect tab.texts(css(".note.marked")) == ["{step + 1}: E4"]
+    expect_star_in_sight(tab)
+  }
+}
+
+test "an edit leaves the grid where it's been scrolled to, but opening the piece again doesn't" {
+  tab = open_long_melody()
+  tab.scroll_by(css(".scroller"), -1000.0, 0.0)
+  scrolled_to = tab.bounding_box(css("#grid")).x
+  for label in ["Meet on note 20", "Sway", "Undo", "Undo"] {
+    tab.click(label)
+    expect tab.bounding_box(css("#grid")).x == scrolled_to
+  }
+
+  tab.resize(390, 700)
+  open_example(tab, "Eye to eye")
   expect_star_in_sight(tab)
 }
