@@ -16,7 +16,7 @@ It's written in Stet, whose pages are experimental, and has been tried only in C
 - **Draw a walk.** Lead a twin around, or choose one and draw on the floor. It sings as it goes, and Escape gives the walk up. Of twins on one spot, or nearly, the chosen one is in front and takes the press, though one who's clearly nearer still stands before it. There are ready-made walks under the list of twins, each with the same tempo curve for whoever takes it. With a keyboard, Tab to the room: the arrow keys move a cross, Enter begins the walk and adds each corner, and Enter twice or Tab keeps it.
 - **Try a tempo.** Quicker and Slower move the whole walk along the slant, by about a tenth of its tempo, and a part that meets a wall slides along it. If any part would have to go beyond the tiny or the huge corner, the press changes nothing, and the page says so.
 - **Write the melody.** Click or sweep across the grid, and click a note to erase it. The arrow keys, Delete and Enter work there too.
-- **Choose where they meet.** Click the star above a note. That note can't be erased while it has the star.
+- **Choose where they meet.** Click the star above a note. That note can't be erased while it has the star. When the page loads or a piece is opened, a grid that's too wide to fit scrolls to the star.
 - **Keep it.** The browser remembers one piece, even through a crash, and all its tabs share that. Undo lasts until you leave the page or make a change in another tab. Share gives a link, a WAV file or a MIDI file, and Pieces has four examples and an empty room. A WAV file can take several seconds, so a notice stays up until it's handed over, and another says if the recording fails.
 
 A walk is divided evenly among the melody's eighth notes, so where it goes matters, and how fast you drew it doesn't. The pace is the tempo in the middle of the room, and the two corners are 2.5 times quicker and slower.

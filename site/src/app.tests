@@ -14,6 +14,7 @@ test "the page fits a phone, and a tap writes a note" {
   tab.resize(360, 1800)
   tab.visit("/")
   expect not tab.overflows_horizontally(css("html"))
+  tab.scroll_by(css(".scroller"), -1000.0, 0.0)
   tab.finger_down(css("#grid"), 5.0, 5.0)
   tab.finger_up()
   expect tab.texts(css(".note"))[0] == "1: G5"

@@ -13,6 +13,7 @@
 
 .scroller { flex: 1; min-width: 0; overflow-x: auto; scrollbar-width: thin }
 
+/* scrolling.stet counts on the narrowest step's two widths. */
 .stars, #grid {
   display: grid;
   grid-template-columns: repeat(var(--steps), minmax(0, 1fr));

@@ -18,7 +18,7 @@ pub view Roll() {
           <span>{studio.piece.scale.note_name(degree)}</span>
         }
       </div>
-      <div class="scroller" style.--steps={studio.piece.melody.steps.size}>
+      <div id="scroller" class="scroller" style.--steps={studio.piece.melody.steps.size}>
         <Stars tune={studio.piece.melody}/>
         <Grid tune={studio.piece.melody} scale={studio.piece.scale}/>
       </div>

@@ -150,7 +150,10 @@ test "on a phone, Eye to eye opens with its star in sight" {
   tab.visit("/")
   expect_star_in_sight(tab)
   open_example(tab, "Empty room")
+  tab.press_in(css("#grid"), "up")
+  tab.scroll_by(css(".roll"), 0.0, -2000.0)
   open_example(tab, "Eye to eye")
+  tab.click("Replace")
   expect tab.is_checked("Meet on note 24")
   expect_star_in_sight(tab)
 }

@@ -3,6 +3,7 @@ import router
 import widgets/dialog
 import widgets/toasts
 import ../formats/link
+import ../roll/scrolling
 import ../rules/examples { Example }
 import ../rules/piece { Piece }
 import ../studio
@@ -23,6 +24,7 @@ fn replace_piece(other: Piece) {
   }
 
   studio.keep(other)
+  scrolling.show_star()
 }
 
 task open_link {
