@@ -1,8 +1,9 @@
 import json
 import test_tabs { BrowserTab, css, open_blank_tab, open_tab }
 import ../formats/link
-import ../helpers { FakeSpeaker, Reel, Tape, entrances, listen, open_trio, pitches }
+import ../helpers { FakeSpeaker, Reel, Tape, entrances, listen, open_trio, pitches, saved_piece }
 import ../rules/examples { Example }
+import ../rules/melody { Degree }
 import ../rules/piece { Piece }
 import ../sound/speaker { Speaker }
 
@@ -13,18 +14,18 @@ const untouched = "1: C4, 2: D4, 4: E4, 5: G4, 7: A4"
 fn notes(tab: BrowserTab) -> Text { tab.texts(css(".note")).join(", ") }
 
 // Steps count from 1, and degrees from 0 at the bottom.
-fn point_at_cell(tab: BrowserTab, step: Int, degree: Int) {
+fn point_at_cell(tab: BrowserTab, step: Int, degree: Int, step_count: Int) {
   grid = tab.bounding_box(css("#grid"))
   tab.point_at(
     css("#grid"),
-    grid.width * (F64(step) - 0.5) / 8.0,
+    grid.width * (F64(step) - 0.5) / F64(step_count),
     grid.height * (11.5 - F64(degree)) / 12.0,
   )
 }
 
-fn drag(tab: BrowserTab, cells: [(Int, Int)]) {
+fn drag(tab: BrowserTab, cells: [(Int, Int)], step_count: Int = 8) {
   for i, (step, degree) in cells {
-    point_at_cell(tab, step, degree)
+    point_at_cell(tab, step, degree, step_count)
     if i == 0 { tab.pointer_down() }
   }
 
@@ -70,6 +71,51 @@ test "the keys write, erase and mark" {
 
   expect notes(tab) == "2: E4, 3: D4, 4: E4, 5: G4, 7: A4"
   expect tab.is_checked("Meet on note 2") and tab.is_visible("Step 3: D4")
+}
+
+test "writing on step 34 leaves step 2 a rest" {
+  tab = open_tab("/")
+  drag(tab, [(34, 3)], step_count: 48)
+  written = tab.texts(css(".note"))
+  expect written.size == 35 and written.has("34: C4") and written[..2] == ["1: C4", "3: E4"]
+}
+
+// Eye to eye was saved with these steps, and no other change.
+fn expect_steps(tab: BrowserTab, steps: [Degree?]) {
+  (was, saved) = (Example.eye_to_eye.piece(), saved_piece(tab))
+  expect saved.melody.steps == steps and saved.melody.mark == was.melody.mark
+  expect (saved.scale, saved.pace, saved.twins) == (was.scale, was.pace, was.twins)
+}
+
+// Eye to eye has no notes in the bottom row.
+test "in each bar, a sweep or a click changes only the steps that it touches" {
+  set_time_limit(120s)
+  tab = open_tab("/")
+  var steps = Example.eye_to_eye.piece().melody.steps
+  for first in [0, 9, 18, 27, 36, 45] {
+    drag(tab, [(first + 1, 0), (first + 3, 0)], step_count: 48)
+    for step in first..first + 3 { steps[step] = 0 }
+    expect_steps(tab, steps)
+    drag(tab, [(first + 2, 0)], step_count: 48)
+    steps[first + 1] = none
+    expect_steps(tab, steps)
+  }
+}
+
+test "on every step, a key changes that step alone" {
+  set_time_limit(120s)
+  tab = open_tab("/")
+  tune = Example.eye_to_eye.piece().melody
+  var steps = copy tune.steps
+  key = each("up", "down", "delete")
+  for step in 0..steps.size {
+    tab.press_in(css("#grid"), key)
+    edited = saved_piece(tab).melody.steps[step]
+    expect (edited is none) == (key == "delete" and step != tune.mark)
+    steps[step] = edited
+    expect_steps(tab, steps)
+    tab.press("right")
+  }
 }
 
 test "bars, scales and Clear" {

@@ -40,9 +40,16 @@ pub fn Melody.note_number(self, step: Int) -> Int {
   @steps[..step].count(earlier => earlier is not none) + 1
 }
 
+// The two are of one length, and only this step may differ.
+spec fn differs_only_at(was: Melody, now: Melody, step: Int) -> Bool {
+  now.steps.size == was.steps.size
+    and every other, note in was.steps { other == step or now.steps[other] == note }
+}
+
 pub fn Melody.write(edit self, step: Int, degree: Degree) {
   require 0 <= step < @steps.size
   claim @steps[step] == degree and @mark == old @mark
+  claim differs_only_at(old self, self, step)
 
   @steps[step] = degree
 }
@@ -51,6 +58,7 @@ pub fn Melody.write(edit self, step: Int, degree: Degree) {
 pub fn Melody.erase(edit self, step: Int) {
   require 0 <= step < @steps.size
   claim (@steps[step] is none) == (step != @mark) and @mark == old @mark
+  claim differs_only_at(old self, self, step) and @steps[@mark] == old @steps[@mark]
 
   if step != @mark { @steps[step] = none }
 }
@@ -65,6 +73,9 @@ pub fn Melody.move_mark(edit self, step: Int) {
 
 // Erases every note but the marked one.
 pub fn Melody.clear(edit self) {
+  claim @mark == old @mark and @steps.size == old @steps.size
+  claim every step, note in @steps { note == if step == @mark { old @steps[@mark] } else { none } }
+
   @steps = List.filled_by(@steps.size, step => if step == @mark { @steps[step] } else { none })
 }
 
