@@ -1,7 +1,9 @@
 import json
 import test_tabs { BrowserTab, css, open_blank_tab, open_tab }
 import ../formats/link
-import ../helpers { FakeSpeaker, Reel, Tape, entrances, listen, open_trio, pitches, saved_piece }
+import ../helpers {
+  FakeSpeaker, Reel, Tape, entrances, listen, open_piece, open_trio, pitches, saved_piece,
+}
 import ../rules/examples { Example }
 import ../rules/melody { Degree }
 import ../rules/piece { Piece }
@@ -115,6 +117,28 @@ test "on every step, a key changes that step alone" {
     steps[step] = edited
     expect_steps(tab, steps)
     tab.press("right")
+  }
+}
+
+test "removing a bar from Crossing leaves the bar after the star's" {
+  tab = open_tab("/")
+  open_example(tab, "Crossing")
+  tab.click("Remove a bar")
+  left = tab.texts(css(".note"))
+  expect tab.is_visible("5 bars") and left.size == 38 and left.last() == "40: D4"
+}
+
+test "at every length, the buttons take off or put on just the last bar" {
+  tab = open_piece(starred_at(0))
+  steps = starred_at(0).melody.steps
+  for bars in reverse 1..6 {
+    tab.click("Remove a bar")
+    expect saved_piece(tab).melody.steps == steps[..8 * bars]
+  }
+
+  for bars in 1..6 {
+    tab.click("Add a bar")
+    expect saved_piece(tab).melody.steps == steps[..8] + List<Degree?>.filled(8 * bars, none)
   }
 }
 

@@ -82,6 +82,11 @@ pub fn Melody.clear(edit self) {
 pub fn Melody.can_add_bar(self) -> Bool { @steps.size < most_steps }
 
 pub fn Melody.add_bar(edit self) {
+  // A bar of rests goes on the end, if there's room, and the others are as they were.
+  spec was = old @steps
+  claim @steps.size == min(was.size + steps_per_bar, most_steps) and @mark == old @mark
+  claim every step, note in @steps { note == if step < was.size { was[step] } else { none } }
+
   if @can_add_bar() { @steps.grow_by(steps_per_bar, none) }
 }
 
@@ -89,6 +94,11 @@ pub fn Melody.add_bar(edit self) {
 pub fn Melody.can_remove_bar(self) -> Bool { @mark < @steps.size - steps_per_bar }
 
 pub fn Melody.remove_bar(edit self) {
+  // Just the last bar goes, or nothing if the mark is in it.
+  spec last_bar = old @steps.size - steps_per_bar
+  claim @steps == if @mark < last_bar { old @steps[..last_bar] } else { old @steps }
+  claim @mark == old @mark
+
   if @can_remove_bar() { @steps.truncate(@steps.size - steps_per_bar) }
 }
 
