@@ -74,7 +74,9 @@ pub fn Melody.move_mark(edit self, step: Int) {
 // Erases every note but the marked one.
 pub fn Melody.clear(edit self) {
   claim @mark == old @mark and @steps.size == old @steps.size
-  claim every step, note in @steps { note == if step == @mark { old @steps[@mark] } else { none } }
+  claim every step, note in @steps {
+    note == if step == @mark { old @steps[@mark] } else { none }
+  }
 
   @steps = List.filled_by(@steps.size, step => if step == @mark { @steps[step] } else { none })
 }
@@ -85,7 +87,9 @@ pub fn Melody.add_bar(edit self) {
   // A bar of rests goes on the end, if there's room, and the others are as they were.
   spec was = old @steps
   claim @steps.size == min(was.size + steps_per_bar, most_steps) and @mark == old @mark
-  claim every step, note in @steps { note == if step < was.size { was[step] } else { none } }
+  claim every step, note in @steps {
+    note == if step < was.size { was[step] } else { none }
+  }
 
   if @can_add_bar() { @steps.grow_by(steps_per_bar, none) }
 }
