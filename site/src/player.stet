@@ -105,6 +105,8 @@ task rewind_when_retimed {
 task feed_speaker {
   run while @is_running
 
+  claim before deal_tones(now) { last Speaker.now returned clock and now == clock }
+
   loop {
     // allow(stops-itself): Nothing is left for the task to do once the last pass is over.
     deal_tones(Speaker.now())
@@ -127,6 +129,13 @@ fn deal_tones(now: Micros) {
     } else {
       stretch.until >= old studio.score.length()
     }
+  }
+
+  // A tone can't be changed once the speaker has it. So each comes from the piece as it is now, and
+  // is due within two seconds, which is how long a new note or instrument may go unheard.
+  claim before Speaker.play(_, time) { time < now + 2 * second }
+  claim before play_stretch(piece, score, _, _, _) {
+    piece == old studio.piece and score == old studio.score
   }
 
   length = studio.score.length()
@@ -156,6 +165,7 @@ fn play_stretch(piece: Piece, score: Score, edit pass: Pass, now: Micros, lookah
     }),
   )
   claim every call in Speaker.play.calls { call.args.time == pass.origin + call.args.tone.start }
+  claim before Speaker.play(_, time) { time < now + lookahead }
 
   // A tone takes time to build, so none waits behind one that's due later.
   claim every i in 1..Speaker.play.calls.size {

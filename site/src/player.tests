@@ -1,5 +1,6 @@
-import test_tabs { css, wait }
+import test_tabs { css, open_tab, wait }
 import ./helpers { FakeSpeaker, Reel, Sounding, Tape, heard_from, listen, open_trio, pitches }
+import ./rules/examples { Example }
 import ./rules/twin { Name }
 
 with test_tabs, Tape = Reel {}, Speaker = FakeSpeaker {}
@@ -47,6 +48,40 @@ test "a hidden tab that wakes only once a second keeps the rhythm" {
   for _ in 0..5 { wait(1s) }
 
   expect milliseconds(:eve) == [0, 625, 1875, 2500, 3750]
+}
+
+test "a hidden tab soon plays the instrument that another has chosen, and loses no note" {
+  set_time_limit(120s)
+  (tab, other) = (open_tab("/"), open_tab("/"))
+  other.click(css(".member.twin-bob"))
+  tab.click("Repeat")
+  tab.click("Play")
+  began = Clock.monotonic_micros()
+  tab.hide()
+  listen(1s)
+  other.type("Instrument", "Flute")
+  listen(20s)
+
+  piece = Example.eye_to_eye.piece()
+  written = piece.melody.steps.filter_map(note => note)
+  expect pitches(:bob) == written.map(degree => piece.scale.pitch(degree))
+  expect heard_from(:bob)[0].tone.instrument == :marimba
+  expect heard_from(:bob).all(it => it.time < began + 4 * second or it.tone.instrument == :flute)
+}
+
+// Eve's sixth and seventh steps begin at 3.125 and 3.75 seconds. The edit is made in another tab,
+// as a hidden one gets no keys.
+test "a note that's written, changed or erased is heard two seconds on, hidden or not" {
+  tab = open_trio()
+  other = open_tab("/")
+  (step, key, ending) = each((5, "up", [55, 57]), (6, "up", [59]), (6, "delete", []))
+  for _ in 0..step { other.press_in(css("#grid"), "right") }
+  tab.click("Play")
+  if each(false, true) { tab.hide() }
+  listen(1100ms)
+  other.press(key)
+  listen(4s)
+  expect pitches(:eve) == [48, 50, 52, 55] + ending
 }
 
 test "pausing over and over loses and doubles nothing" {

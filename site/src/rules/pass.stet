@@ -45,8 +45,9 @@ pub fn Pass.deal(edit self, now: Micros, lookahead: Micros) -> Stretch {
   claim @origin + result.from >= now + least_notice
   claim @origin >= old @origin
 
-  // The speaker gets enough to last for the lookahead.
+  // The speaker gets enough to last for the lookahead, and no more.
   claim @origin + result.until >= now + lookahead
+  claim result.from == result.until or @origin + result.until == now + lookahead
 
   // From now on, a note is behind the position just when the speaker has begun it, whether it's in
   // this stretch or an earlier one. So pausing there and playing on skips and repeats nothing.

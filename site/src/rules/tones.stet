@@ -67,6 +67,7 @@ pub fn of_all_twins(piece: Piece, score: Score, stretch: Stretch) -> List<Tone> 
   }
 
   claim every tone in result { piece.twins.any(twin => twin.name == tone.twin) }
+  claim every tone in result { stretch.from <= tone.start < stretch.until }
 
   var tones = List<Tone>()
   for index in 0..piece.twins.size { tones.append(of_twin(piece, score, index, stretch)) }
