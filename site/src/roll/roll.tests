@@ -120,6 +120,15 @@ test "on every step, a key changes that step alone" {
   }
 }
 
+test "an arrow key in the middle of a click doesn't turn it on another note" {
+  tab = open_trio()
+  point_at_cell(tab, 2, 4, 8)
+  tab.pointer_down()
+  tab.press("left")
+  tab.pointer_up()
+  expect notes(tab) == untouched
+}
+
 test "removing a bar from Crossing leaves the bar after the star's" {
   tab = open_tab("/")
   open_example(tab, "Crossing")
