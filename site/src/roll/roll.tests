@@ -129,6 +129,20 @@ test "an arrow key in the middle of a click doesn't turn it on another note" {
   expect notes(tab) == untouched
 }
 
+test "whatever key comes in the middle of a sweep, the steps that it didn't touch stay" {
+  set_time_limit(120s)
+  tab = open_trio()
+  for key in ["left", "right", "up", "down", "delete", "backspace", "enter"] {
+    point_at_cell(tab, 4, 0, 8)
+    tab.pointer_down()
+    for _ in 0..3 { tab.press(key) }
+    point_at_cell(tab, 4, 1, 8)
+    tab.pointer_up()
+    expect tab.texts(css(".note")).filter(note => not note.starts_with("4:"))
+      == ["1: C4", "2: D4", "5: G4", "7: A4"]
+  }
+}
+
 test "removing a bar from Crossing leaves the bar after the star's" {
   tab = open_tab("/")
   open_example(tab, "Crossing")
