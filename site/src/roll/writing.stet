@@ -56,8 +56,8 @@ fn write_to(end: Cell) {
 pub fn press_key(event: KeyEvent) {
   if event.alt or event.ctrl or event.meta { return }
   match event.key {
-    "ArrowLeft" => @pen.cell.step = max(@cursor - 1, 0)
-    "ArrowRight" => @pen.cell.step = min(@cursor + 1, studio.piece.melody.steps.size - 1)
+    "ArrowLeft" => move_cursor(-1)
+    "ArrowRight" => move_cursor(1)
     "ArrowUp" => raise(1)
     "ArrowDown" => raise(-1)
     "Backspace" | "Delete" => erase()
@@ -67,6 +67,12 @@ pub fn press_key(event: KeyEvent) {
 
   event.prevent_default()
   show_cursor()
+}
+
+// A drag would go on from the cursor's new step, so it's given up, as it is by the other keys.
+fn move_cursor(by: Int) {
+  studio.cancel_drag()
+  @pen.cell.step = (@cursor + by).clamp(0, studio.piece.melody.steps.size - 1)
 }
 
 // A long melody may be wider than its panel.
