@@ -1,4 +1,6 @@
 import ../rules/fixtures { Sketch, trio }
+import ../rules/score { Score }
+import ../rules/tones
 
 fn bytes_of(piece: Piece) -> List<u8> {
   codec.from_base64_exact(encode(piece), codec.base64_url_safe) else panic("it's base64")
@@ -36,4 +38,33 @@ test "links name these by position, so a new one has to go at the end" {
   expect Scale.all[..5] == [:pentatonic, :major, :minor, :lydian, :hirajoshi]
   expect Instrument.all[..5] == [:marimba, :music_box, :harp, :flute, :reed]
   expect Register.all[..3] == [:low, :middle, :high]
+}
+
+// An earlier version of the page wrote this link, and gave it the tones below. Ada's walk runs
+// into a wall and along it.
+const old_link = """
+  AAEAAQB4AAQACAACAAMABAD_AAUABwD_AAgA_wAAAAEAAgAAASwAEwE_ACYBUgA5AWUATAF4AF8BiwByAZ4AhQGxAJgB
+  xACrAdcAvgHqANEB_QDkAhAA9wIjAQoCNgEdAkkBMAJcAUMCbwFWAoIBaQKVAXwCqAGPArsBogLOAbUC4QHIAvQB2wMH
+  Ae4DGgIBAy0CFANAAicDUwI6A2YCTQN5AmADjAJzA58ChgOyApkDxQKsA9gCwAPoAtsD6AL2A-gDEQPoAywD6ANHA-gD
+  YgPoA30D6AOXA-gDsgPoA80D6APoA-gAAQAAAAEDhAIrA3ICHwNfAhQDTQIIAzoB_QMoAfEDFQHmAwMB2gLwAc8C3gHD
+  AssBtwK5AawCpgGgApQBlQKBAYkCbwF-AlwBcgJKAWYCNwFbAiUBTwISAUQCAAE4Ae0BLQHbASEByQEWAbYBCgGkAP4B
+  kQDzAX8A5wFsANwBWgDQAUcAxQE1ALkBIgCtARAAogD9AJYA6wCLANgAfwDGAHQAswBoAKEAXQCOAFEAfABFAGkAOgBX
+  AC4ARAAjADIAFwAfAAwADQAA
+  """
+
+test "an old link sounds as it did, to the microsecond" {
+  piece = decode(old_link.replace("\n", "")) else panic("the link was refused")
+  played = tones.of_all_twins(piece, Score(piece), tones.whole_pass(Score(piece)))
+  expect played.map(tone => (tone.instrument, tone.pitch, tone.start, tone.length)) == [
+    (:music_box, 72, 273_250, 149_500),
+    (:music_box, 74, 422_750, 406_750),
+    (:music_box, 76, 829_500, 271_750),
+    (:music_box, 79, 1_101_250, 736_500),
+    (:music_box, 81, 1_837_750, 1_065_250),
+    (:marimba, 60, 0, 342_500),
+    (:marimba, 62, 342_500, 544_000),
+    (:marimba, 64, 886_500, 214_750),
+    (:marimba, 67, 1_101_250, 340_000),
+    (:marimba, 69, 1_441_250, 243_250),
+  ]
 }
