@@ -21,7 +21,7 @@ It's written in Stet, whose pages are experimental, and has been tried only in C
 
 A walk is divided evenly among the melody's eighth notes, so where it goes matters, and how fast you drew it doesn't. The pace is the tempo in the middle of the room, and the two corners are 2.5 times quicker and slower.
 
-A change to the timing begins the pass again, since carrying on would make twins skip or repeat notes. New notes and instruments are heard without starting over.
+A change to the timing begins the pass again, since carrying on would make twins skip or repeat notes. So does giving up a half-drawn walk. New notes and instruments are heard without starting over, within about two seconds, even in a hidden tab. So when a note is written or erased during a pass, twins who have passed that step take up the change on the next pass.
 
 A phone allows no sound until a finger has first been lifted. So the first tap's note sounds as you let go, and a twin who's led by the very first touch sings only then.
 
@@ -70,9 +70,21 @@ The rules are in site/src/rules, which has no vars or views. Time there is in wh
 
 **Only tested:** how far and which way each button goes, and that a refusal says so and leaves Undo and playback alone.
 
+### An edit to the melody changes only the steps that were edited
+
+**Proved.** Writing or erasing a note changes no other step, and Clear keeps just the starred note. Adding a bar puts rests on the end, and removing one takes off just the last. None of them moves the star, and moving it changes no note (melody.stet).
+
+**Only tested:** that a click, a sweep, a key or a button makes the right edit to the right steps.
+
+### A new note or instrument is heard within about two seconds
+
+**Proved.** Each stretch of a pass is made from the piece as it is then, and the speaker is given none of its tones more than two seconds early, whether or not the tab is hidden (pass.stet, player.stet).
+
+**Only tested:** that a change in another tab reaches this one.
+
 ### The rest
 
-A link or a saved piece is checked as it's read, and refused if it would break a rule of the melody, the walks or the twins. The page then says so. A link has no checksum, so damage that spells another piece opens that one. The pictures and figures, the other gestures, Undo, saving and links are only tested.
+A link or a saved piece is checked as it's read, and refused if it would break a rule of the melody, the walks or the twins. The page then says so. A link has no checksum, so damage that spells another piece opens that one. The pictures and figures, the other gestures, Undo, saving and links are only tested, as is that an old link sounds as it did.
 
 The scripts in test/ run the built page in Chromium. live_sound.mjs listens to its samples through Play, Pause and Rewind, and first_touch.mjs touches it while the browser is still holding sound back. lost_release.mjs lets go of the mouse without telling the page, and crash.mjs kills the browser after a change. recording_notice.mjs records the longest piece, and makes other recordings stall and fail. None has a real phone or loudspeaker, and the instruments were balanced by measurement and not by ear.
 

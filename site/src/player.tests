@@ -84,6 +84,28 @@ test "a note that's written, changed or erased is heard two seconds on, hidden o
   expect pitches(:eve) == [48, 50, 52, 55] + ending
 }
 
+// A second in, Eve has passed the second step, and Bob hasn't entered.
+test "a twin who has passed an edited step takes up the change on the next pass" {
+  tab = open_trio()
+  tab.press_in(css("#grid"), "right")
+  tab.click("Play")
+  listen(1s)
+  tab.press_in(css("#grid"), "delete")
+  listen(11s)
+  shortened: List<Int> = [60, 64, 67, 69]
+  expect pitches(:bob) == shortened + shortened
+  expect pitches(:eve) == (tune + shortened).map(pitch => pitch - 12)
+}
+
+test "giving up a half-drawn walk begins the pass again" {
+  tab = open_trio()
+  tab.click("Play")
+  listen(1s)
+  for key in ["enter", "right", "escape"] { tab.press_in(css(".keys"), key) }
+  listen(4s)
+  expect pitches(:eve) == [48, 50, 48, 50, 52, 55, 57]
+}
+
 test "pausing over and over loses and doubles nothing" {
   tab = open_trio()
   for _ in 0..12 {
