@@ -66,9 +66,9 @@ The rules are in site/src/rules, which has no vars or views. Time there is in wh
 
 ### Quicker and Slower keep a curve's shape
 
-**Proved.** A press moves every spot of the walk the same distance along the slant, and is refused just when one would pass a corner. A refused press redraws nothing (room.stet, walk.stet, twin_controls.stet). The opposite move is then always allowed, and each step gets its time back, to within a two-thousandth of the slant (walk.stet). A slide along a wall isn't undone, so the line on the floor may differ.
+**Proved.** A press moves every spot of the walk the same distance along the slant, and is refused just when one would pass a corner. A refused press redraws nothing (room.stet, walk.stet, twin_controls.stet). The opposite move is then always allowed, and each step is timed from the same place along the slant as before, to within a two-thousandth of its length (walk.stet). A slide along a wall isn't undone, so the line on the floor may differ.
 
-**Only tested:** how far and which way each button goes, and that a refusal says so and leaves Undo and playback alone.
+**Only tested:** that each button moves the chosen twin's own walk, how far and which way, and that a refusal says so and leaves Undo and playback alone.
 
 ### An edit to the melody changes only the steps that were edited
 
