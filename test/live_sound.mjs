@@ -31,9 +31,15 @@ function putTapeInPlaceOfSpeaker() {
   const tick = 0.04
   let ticks = 0, rendering
 
+  const sleep = milliseconds => new Promise(resolve => setTimeout(resolve, milliseconds))
+
   window.wind = async seconds => {
+    // After Rewind, the pass begins when the player next wakes, which it does every 50 ms of real
+    // time. The tape stands still until then, so that the pass begins just where the click was.
+    await sleep(100)
+
     for (let left = Math.round(seconds / tick); left > 0; left--) {
-      await new Promise(resolve => setTimeout(resolve, 25))
+      await sleep(25)
       const stopped = tape.suspend(++ticks * tick - 1e-4)
       if (rendering) resume()
       else rendering = tape.startRendering()
