@@ -1,6 +1,7 @@
 import test_tabs { css, open_tab, wait }
 import ./helpers { FakeSpeaker, Reel, Sounding, Tape, heard_from, listen, open_trio, pitches }
 import ./rules/examples { Example }
+import ./rules/room { second }
 import ./rules/twin { Name }
 
 with test_tabs, Tape = Reel {}, Speaker = FakeSpeaker {}
@@ -127,6 +128,20 @@ test "rewinding begins a new pass" {
   tab.click("Rewind")
   listen(5s)
   expect pitches(:bob) == [60] + tune
+}
+
+// The player wakes every 50 ms, and the click may come anywhere between two wakings.
+test "after Rewind, the first note sounds within a tenth of a second" {
+  tab = open_trio()
+  tab.click("Play")
+  listen(1s)
+  wait(each(1ms, 25ms, 49ms))
+  tab.click("Rewind")
+  clicked = Clock.monotonic_micros()
+  for _ in 0..11 { wait(10ms) }
+
+  expect pitches(:eve) == [48, 50, 48]
+  expect heard_from(:eve)[2].time <= clicked + second / 10
 }
 
 test "a browser with no sound says so" {
