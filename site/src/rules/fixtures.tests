@@ -1,5 +1,7 @@
 // Pieces for the other tests to share.
+import ./examples { Example }
 import ./melody { Degree }
+import ./passage { Ease, Length, Passage, Tempo }
 import ./piece { Piece }
 import ./room { Pace, Spot }
 import ./twin { Name, Twin }
@@ -23,16 +25,30 @@ pub fn trio() -> Piece {
   Piece.from_parts(tune, :major, 120, twins) else panic("that's a piece")
 }
 
+// "Crossing" has a pace of 132, and its star is on the 25th of 48 steps.
+pub fn crossing(length: Length, tempo: Tempo, ease: Ease) -> Piece {
+  var piece = Example.crossing.piece()
+  piece.passage = Passage { length, tempo, ease }
+  piece
+}
+
 pub data Scribble { first: Spot, rest: List<Spot> }
 
 pub fn Scribble.walk(self) -> Walk { Walk.along([@first] + @rest) }
 
 // Plain values that a test can generate, all of which make a piece.
-pub data Sketch { notes: List<Degree?>, mark: u8, pace: Pace, scribbles: List<Scribble> }
+pub data Sketch {
+  notes: List<Degree?>,
+  mark: u8,
+  pace: Pace,
+  scribbles: List<Scribble>,
+  passage: Passage,
+}
 
 pub fn Sketch.piece(self) -> Piece {
   var piece = trio()
   piece.pace = @pace
+  piece.passage = @passage
   for step, note in @notes[..min(@notes.size, melody.most_steps)] {
     if step == piece.melody.steps.size { piece.melody.add_bar() }
     if note is some(degree) { piece.melody.write(step, degree) } else { piece.melody.erase(step) }

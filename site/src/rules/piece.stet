@@ -1,6 +1,7 @@
 // All that the composer decides. The entrances aren't here, since they follow from it.
 import json { Json }
 import ./melody { Melody }
+import ./passage { Passage }
 import ./room { Micros, Pace }
 import ./scale { Scale }
 import ./twin { Instrument, Name, Register, Twin }
@@ -13,6 +14,7 @@ pub type Piece {
   pub scale: Scale,
   pub pace: Pace,
   pub readonly twins: List<Twin>,
+  pub passage: Passage = Passage {},
 }
   claim @twins.size >= fewest_twins
   // allow(slow-guard): There are six names, so a longer list fails by its seventh twin.
@@ -23,20 +25,26 @@ pub type Piece {
 pub Piece is Json
 
 // Returns none if there are too few twins, or if two of them share a name.
-pub fn Piece.from_parts(melody: Melody, scale: Scale, pace: Pace, twins: List<Twin>) -> Piece? {
+pub fn Piece.from_parts(
+  melody: Melody,
+  scale: Scale,
+  pace: Pace,
+  twins: List<Twin>,
+  passage: Passage = Passage {},
+) -> Piece? {
   if twins.size < fewest_twins { return none }
   for i, later in twins {
     if twins[..i].any(earlier => earlier.name == later.name) { return none }
   }
 
-  Piece { melody, scale, pace, twins }
+  Piece { melody, scale, pace, twins, passage }
 }
 
 // How long each step takes for the twin at this index.
 pub fn Piece.tempo_curve(self, index: Int) -> List<Micros> {
   require 0 <= index < @twins.size
 
-  @twins[index].walk.tempo_curve(@melody.steps.size, @pace)
+  @passage.tempo_curve(@twins[index].walk, @melody, @pace)
 }
 
 pub fn Piece.redraw(edit self, index: Int, walk: Walk) {
@@ -48,7 +56,7 @@ pub fn Piece.redraw(edit self, index: Int, walk: Walk) {
 
 // One twin has a new walk, and nothing else has changed, least of all another twin's tempo curve.
 pub spec fn is_redrawn(was: Piece, now: Piece, index: Int, walk: Walk) -> Bool {
-  (now.melody, now.scale, now.pace) == (was.melody, was.scale, was.pace)
+  (now.melody, now.scale, now.pace, now.passage) == (was.melody, was.scale, was.pace, was.passage)
     and now.twins.size == was.twins.size
     and every i, twin in was.twins {
       if i == index {

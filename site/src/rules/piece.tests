@@ -20,7 +20,20 @@ test "a saved piece reads back the same" (sketch: Sketch) {
   expect json.try_decode<Piece>(json.encode(sketch.piece())) == sketch.piece()
 }
 
+test "a piece that was saved before there were passages has none" {
+  saved = json.encode(trio()).replace(`,"passage":{"length":0,"tempo":100,"ease":0}`, "")
+  expect not saved.contains("passage")
+  expect json.try_decode<Piece>(saved)?.passage == Passage { length: 0, tempo: 100, ease: 0 }
+}
+
 test "a saved piece that breaks a rule is refused" {
-  (good, bad) = each((`"bob"`, `"ada"`), (`"pace":120`, `"pace":0`), (`"x":1000`, `"x":1001`))
+  (good, bad) = each(
+    (`"bob"`, `"ada"`),
+    (`"pace":120`, `"pace":0`),
+    (`"x":1000`, `"x":1001`),
+    (`"length":0`, `"length":49`),
+    (`"tempo":100`, `"tempo":39`),
+    (`"ease":0`, `"ease":9`),
+  )
   expect json.try_decode<Piece>(json.encode(trio()).replace(good, bad)) is none
 }

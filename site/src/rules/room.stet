@@ -21,6 +21,7 @@ pub const shortest_step = second / 20
 pub const longest_step = 3 * second / 2
 
 pub type Coordinate = Int where 0 <= it <= floor_width
+pub type Depth = Int where 0 <= it <= 2 * floor_width
 pub type Shift = Int where -floor_width <= it <= floor_width
 
 // The beats a minute of a twin who stands in the middle of the room.
@@ -55,9 +56,12 @@ pub fn Spot.shifted(self, distance: Shift) -> Spot? {
     spot.x - spot.y == @x - @y or min(spot.x, spot.y) == 0 or max(spot.x, spot.y) == floor_width
   }
 
-  depth = @depth() + 2 * distance
-  if not (0 <= depth <= 2 * floor_width) { return none }
-  x = (@x + distance).clamp(max(depth - floor_width, 0), min(depth, floor_width))
+  @at_depth(try Depth.of(@depth() + 2 * distance))
+}
+
+// Goes straight along the slant to this depth, and then along any wall that's in the way.
+pub fn Spot.at_depth(self, depth: Depth) -> Spot {
+  x = (@x + (depth - @depth()) / 2).clamp(max(depth - floor_width, 0), min(depth, floor_width))
   Spot { x, y: depth - x }
 }
 
@@ -67,6 +71,14 @@ pub fn Spot.size(self) -> Int {
   claim tiniest <= result <= hugest
 
   life_size * (4000 + 3 * @depth()) / (10_000 - 3 * @depth())
+}
+
+// The nearest depth to where a twin goes at this percentage of the pace, by undoing `size`.
+pub fn depth_with_tempo(percent: Int) -> Depth {
+  require 100 * life_size / hugest <= percent <= 100 * life_size / tiniest
+
+  divisor = 3 * (percent + 100)
+  (100 * 10_000 - 4000 * percent + divisor / 2) / divisor
 }
 
 // How long one step of the melody takes here.

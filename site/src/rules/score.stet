@@ -26,7 +26,8 @@ pub type Part { pub readonly steps: List<Step> }
     @steps[0].start <= step.start <= @steps[@steps.size - 1].start
   }
 
-pub data Score { parts: List<Part>, meeting: Micros }
+// `parting` is when the passage's last step ends, and is none if there's no passage.
+pub data Score { parts: List<Part>, meeting: Micros, parting: Micros? }
 
 pub fn Score.new(piece: Piece) -> Score {
   // Every piece has a score, whatever its walks.
@@ -47,7 +48,8 @@ pub fn Score.new(piece: Piece) -> Score {
   approaches = curves.map(curve => time_to_reach(piece.melody.mark, curve))
   meeting = approaches.max() else panic("a piece has twins")
   parts = List.filled_by(curves.size, i => Part(piece.melody, curves[i], meeting - approaches[i]))
-  Score { parts, meeting }
+  together = piece.passage.steps_within(piece.melody) * piece.passage.step_time(piece.pace)
+  Score { parts, meeting, parting: if together > 0 { meeting + together } else { none } }
 }
 
 // How long after its entrance a twin begins this step.

@@ -65,7 +65,7 @@ pub fn Walk.tempo_curve(self, step_count: StepCount, pace: Pace) -> List<Micros>
 }
 
 // Where the twin is in the middle of this step.
-fn Walk.mid_step(self, step: Int, step_count: StepCount) -> Spot {
+pub fn Walk.mid_step(self, step: Int, step_count: StepCount) -> Spot {
   require 0 <= step < step_count
 
   // It's on the right leg of the walk, and rounding takes it no further along the slant than that.

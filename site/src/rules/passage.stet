@@ -1,0 +1,54 @@
+// The phrase for which the twins stay together. It begins on the marked step, wherever that is, and
+// draws each twin from its own walk to one line across the slant. The walks are left as they are.
+import json { Json }
+import ./melody { Melody, most_steps }
+import ./room { Depth, Micros, Pace, Spot }
+import ./walk { Walk }
+
+pub const slowest_tempo = 40
+pub const quickest_tempo = 250
+pub const longest_ease = 8
+
+// The length and the ease are in steps, and the tempo is a percentage of the pace.
+pub type Length = Int where 0 <= it <= most_steps
+pub type Tempo = Int where slowest_tempo <= it <= quickest_tempo
+pub type Ease = Int where 0 <= it <= longest_ease
+
+pub data Passage { length: Length = 0, tempo: Tempo = 100, ease: Ease = 0 }
+pub Passage is Json
+
+// How many of its steps the melody has room for.
+pub fn Passage.steps_within(self, melody: Melody) -> Int {
+  min(@length, melody.steps.size - melody.mark)
+}
+
+// This comes from the tempo and not from the line, whose rounding would add up over many steps.
+pub fn Passage.step_time(self, pace: Pace) -> Micros { room.middle.step_time(pace) * 100 / @tempo }
+
+// Where along the slant a twin has the passage's tempo.
+pub fn Passage.line(self) -> Depth { room.depth_with_tempo(@tempo) }
+
+// How long each step takes for a twin who has this walk.
+pub fn Passage.tempo_curve(self, walk: Walk, melody: Melody, pace: Pace) -> List<Micros> {
+  own = walk.tempo_curve(melody.steps.size, pace)
+  if @length == 0 { return own }
+
+  List.filled_by(own.size, step => {
+    away = max(melody.mark - step, step - (melody.mark + @length - 1))
+    if away <= 0 {
+      @step_time(pace)
+    } else if away <= @ease {
+      @eased(walk.mid_step(step, own.size), away).step_time(pace)
+    } else {
+      own[step]
+    }
+  })
+}
+
+// Where a twin is when it's `away` steps from the passage, and its walk has reached `own`.
+fn Passage.eased(self, own: Spot, away: Int) -> Spot {
+  require 1 <= away <= @ease
+
+  whole = @ease + 1
+  own.at_depth((own.depth() * away + @line() * (whole - away) + whole / 2) / whole)
+}

@@ -1,0 +1,102 @@
+// The figures are the ticket's, which allows 0.02 s and 1 bpm. The room rounds spots and sizes,
+// so the ticket's 9.67 s, 179 bpm, 80 bpm and 4.08 s come out as 9.66, 180, 79 and 4.09.
+import ./fixtures { Sketch, crossing }
+import ./piece { Piece }
+import ./room { seconds }
+import ./score { Score }
+
+// The tempos of a twin's steps from `first` to `last`, which count from 1.
+fn bpm(piece: Piece, twin: Int, first: Int, last: Int) -> List<Int> {
+  piece.tempo_curve(twin)[first - 1..last].map(room.tempo)
+}
+
+// Each twin's entrance, then the meeting, and then the parting.
+fn times(piece: Piece) -> Text {
+  score = Score(piece)
+  moments = score.parts.map(part => part.entrance()) + [score.meeting, score.parting else 0]
+  moments.map(time => seconds(time).to_fixed(2)).join(" ")
+}
+
+test "with no ease, only the passage's own steps change" {
+  piece = crossing(8, 100, 0)
+  expect times(piece) == "0.00 3.65 7.66 9.48"
+  expect bpm(piece, 0, 25, 33) == List.filled(8, 132) + [165]
+  expect bpm(piece, 1, 25, 33) == List.filled(8, 132) + [105]
+  expect Score(piece).parts.map(part => room.in_seconds(part.steps[33].start))
+    == ["9.66 s", "9.77 s"]
+}
+
+test "an ease of three gathers the twins by quarters, and parts them by quarters" {
+  piece = crossing(8, 50, 3)
+  expect times(piece) == "0.00 3.63 7.94 11.58"
+  expect bpm(piece, 0, 21, 36) == [120, 106, 92, 79] + List.filled(8, 66) + [84, 107, 138, 180]
+  expect bpm(piece, 1, 21, 36) == [145, 117, 96, 79] + List.filled(8, 66) + [75, 83, 90, 97]
+}
+
+test "what falls past the end of the melody is left out" {
+  var piece = crossing(8, 50, 3)
+  piece.melody.move_mark(44)
+  expect times(piece) == "0.00 1.40 11.54 13.36"
+  expect Score(piece).parts.all(part => part.exit() == Score(piece).parting)
+}
+
+test "an ease that begins before the melody does is cut short, and not squeezed" {
+  var piece = crossing(8, 50, 3)
+  piece.melody.move_mark(1)
+  expect times(piece) == "0.00 0.13 0.45 4.09"
+  expect bpm(piece, 0, 1, 1) == [67] and bpm(piece, 1, 1, 1) == [93]
+}
+
+test "the line is where a twin has the passage's tempo" {
+  expect [250, 100, 50, 40].map(tempo => Passage { tempo }.line()) == [0, 1000, 1778, 2000]
+  for tempo in slowest_tempo..=quickest_tempo {
+    size = room.middle.at_depth(Passage { tempo }.line()).size()
+    expect (size * tempo - 100 * room.life_size).abs() <= 2 * tempo
+  }
+}
+
+// From here on is a slow model, from the ticket's words and with nothing rounded.
+fn percent_at(depth: F64) -> F64 { 100.0 * (10_000.0 - 3.0 * depth) / (4000.0 + 3.0 * depth) }
+
+fn find_line(percent: F64) -> F64 {
+  var low = 0.0, high = 2000.0
+  for _ in 0..40 {
+    half = (low + high) / 2.0
+    if percent_at(half) > percent { low = half } else { high = half }
+  }
+
+  low
+}
+
+// How much of the way to the line each step is.
+fn shares(piece: Piece) -> List<F64> {
+  Passage { length, ease, .. } = piece.passage
+  first = piece.melody.mark
+  var by_step = Map<Int, F64>()
+  for step in first..first + length { by_step[step] = 1.0 }
+  if length > 0 {
+    for k in 1..=ease {
+      by_step[first - k] = F64(ease + 1 - k) / F64(ease + 1)
+      by_step[first + length - 1 + k] = F64(ease + 1 - k) / F64(ease + 1)
+    }
+  }
+
+  List.filled_by(piece.melody.steps.size, step => by_step.get(step) else 0.0)
+}
+
+// A size is rounded down to a thousandth, which is up to 1 in 400 of it, and a depth is whole.
+test "each step takes as long as the model says" (sketch: Sketch) {
+  piece = sketch.piece()
+  line = find_line(F64(piece.passage.tempo))
+  for i, twin in piece.twins {
+    curve = piece.tempo_curve(i)
+    for step, share in shares(piece) {
+      own = twin.walk.mid_step(step, curve.size)
+      depth = F64(own.depth()) + (line - F64(own.depth())) * share
+      exact = 30_000_000.0 / F64(piece.pace) * 100.0 / percent_at(depth)
+      slack = if share == 1.0 { 4.0 } else { exact * 0.0035 }
+      expect (F64(curve[step]) - exact).abs() <= slack
+      if share == 0.0 { expect curve[step] == own.step_time(piece.pace) }
+    }
+  }
+}
