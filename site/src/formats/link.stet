@@ -4,15 +4,17 @@
 //     version, scale, pace, mark, how many steps, how many twins
 //     for each step: its degree, or `rest`
 //     for each twin: name, instrument, register, and then x and y for each spot
+//     the passage's length, tempo and ease, which version 1 doesn't have
 import codec
 import ../rules/melody { Degree, Melody }
+import ../rules/passage { Ease, Length, Passage, Tempo }
 import ../rules/piece { Piece }
 import ../rules/room { Coordinate, Pace, Spot }
 import ../rules/scale { Scale }
 import ../rules/twin { Instrument, Name, Register, Twin }
 import ../rules/walk { Walk, leg_count }
 
-const version = 1
+const version = 2
 const rest = 255
 const header_size = 6
 const twin_size = 3 + 2 * (leg_count + 1)
@@ -36,6 +38,8 @@ pub fn encode(piece: Piece) -> Text {
     for spot in twin.walk.spots { numbers.extend([spot.x, spot.y]) }
   }
 
+  numbers.extend([piece.passage.length, piece.passage.tempo, piece.passage.ease])
+
   var bytes = List<u8>()
   for number in numbers { bytes.put_be16(u16(number)) }
 
@@ -48,7 +52,9 @@ pub fn decode(code: Str) -> Piece? {
   numbers = List.filled_by(bytes.size / 2, i => 256 * Int(bytes[2 * i]) + bytes[2 * i + 1])
   [written_as, scale, pace, mark, step_count, twin_count, ..] = numbers else return none
   body = numbers[header_size..]
-  if written_as != version or body.size != step_count + twin_count * twin_size { return none }
+  twins_end = step_count + twin_count * twin_size
+  if body.size < twins_end { return none }
+  passage = try decode_passage(written_as, body[twins_end..])
 
   var steps = List<Degree?>()
   for number in body[..step_count] {
@@ -57,9 +63,16 @@ pub fn decode(code: Str) -> Piece? {
 
   tune = try Melody.from_steps(steps, mark)
   var twins = List<Twin>()
-  for chunk in body[step_count..].chunks(twin_size) { twins.push(try decode_twin(chunk)) }
+  for chunk in body[step_count..twins_end].chunks(twin_size) { twins.push(try decode_twin(chunk)) }
 
-  Piece.from_parts(tune, try Scale.all.get(scale), try Pace.of(pace), twins)
+  Piece.from_parts(tune, try Scale.all.get(scale), try Pace.of(pace), twins, passage: passage)
+}
+
+fn decode_passage(written_as: Int, numbers: [Int]) -> Passage? {
+  if written_as == 1 and numbers.is_empty() { return Passage {} }
+  if written_as != version { return none }
+  [length, tempo, ease] = numbers else return none
+  Passage { length: try Length.of(length), tempo: try Tempo.of(tempo), ease: try Ease.of(ease) }
 }
 
 fn decode_twin(numbers: [Int]) -> Twin? {

@@ -24,6 +24,27 @@ test "a link with a note that's off the top of the grid is refused" {
   expect decode(codec.base64_url(bytes)) is none
 }
 
+// The trio's link, with these numbers for its passage.
+fn with_settings(length: u16, tempo: u16, ease: u16) -> Text {
+  var bytes = bytes_of(trio())
+  bytes.truncate(bytes.size - 6)
+  for number in [length, tempo, ease] { bytes.put_be16(number) }
+
+  codec.base64_url(bytes)
+}
+
+test "a link may have any setting that's in range, and no other" {
+  expect decode(with_settings(0, 40, 0))?.passage == Passage { length: 0, tempo: 40, ease: 0 }
+  expect decode(with_settings(48, 250, 8))?.passage == Passage { length: 48, tempo: 250, ease: 8 }
+  for length in [0, 48] {
+    expect decode(with_settings(u16(length), 39, 0)) is none
+    expect decode(with_settings(u16(length), 251, 0)) is none
+    expect decode(with_settings(u16(length), 100, 9)) is none
+  }
+
+  expect decode(with_settings(49, 100, 0)) is none
+}
+
 test "a link with a wrong byte is refused, unless it's the very link of another piece" (byte: u8) {
   whole = bytes_of(trio())
   for at in 0..whole.size {
@@ -51,6 +72,10 @@ const old_link = """
   kQDzAX8A5wFsANwBWgDQAUcAxQE1ALkBIgCtARAAogD9AJYA6wCLANgAfwDGAHQAswBoAKEAXQCOAFEAfABFAGkAOgBX
   AC4ARAAjADIAFwAfAAwADQAA
   """
+
+test "an old link has no passage" {
+  expect decode(old_link.replace("\n", ""))?.passage == Passage { length: 0, tempo: 100, ease: 0 }
+}
 
 test "an old link sounds as it did, to the microsecond" {
   piece = decode(old_link.replace("\n", "")) else panic("the link was refused")
