@@ -21,8 +21,8 @@ html, body, .page { background: var(--night) }
 .twin-pip { --twin: #ffa257 }
 .twin-viv { --twin: #e4ecf4 }
 
-.page { max-width: 1560px; margin: 0 auto; padding: 0 16px 16px }
-.page > header { display: flex; flex-wrap: wrap; align-items: center; gap: 8px 24px; padding: 10px 0 }
+.page { max-width: 1560px; margin: 0 auto; padding: 0 16px 8px }
+.page > header { display: flex; flex-wrap: wrap; align-items: center; gap: 8px 24px; padding: 8px 0 }
 .toolbar { --gap: 2px; margin-left: auto }
 .play { min-width: 6.4em }
 .transport [aria-pressed="true"] svg { color: var(--gold) }
@@ -30,20 +30,23 @@ html, body, .page { background: var(--night) }
 h1 { margin: 0; font-size: 26px; font-weight: 400; white-space: nowrap }
 h1 em { display: inline-block; color: var(--gold); rotate: -6deg }
 
-main { display: grid; grid-template-columns: minmax(0, 1fr); gap: 12px }
+main { display: grid; grid-template-columns: minmax(0, 1fr); gap: 8px }
 
 @media (min-width: 960px) {
   main { grid-template-columns: repeat(12, minmax(0, 1fr)) }
   main > section { grid-column: span 6 }
-  main > .stage { grid-column: span 7 }
   main > .cast { grid-column: span 5 }
+  main > .passage { grid-column: span 12; padding-block: 4px }
+
+  /* A short window gets a smaller room, so that six twins fit 1280 by 800. */
+  main > .stage { grid-column: span 7; justify-self: center; width: min(100%, max(672px, 84vh)) }
 }
 
 .panel {
   display: flex;
   flex-direction: column;
   gap: 8px;
-  padding: 10px 14px 12px;
+  padding: 8px 14px;
   border: 1px solid var(--rule);
   border-radius: 12px;
   background: var(--panel);

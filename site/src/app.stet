@@ -3,6 +3,7 @@ import widgets/toasts
 import widgets/tooltips
 import ./cast/cast { Cast }
 import ./keys
+import ./passage/settings { PassageSettings }
 import ./player
 import ./roll/roll { Roll }
 import ./rules/piece { Piece }
@@ -37,6 +38,7 @@ view Page() {
     <main>
       <Stage/>
       <Cast/>
+      <PassageSettings/>
       <Roll/>
       <Tangle/>
     </main>

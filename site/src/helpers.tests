@@ -76,4 +76,9 @@ pub fn expect_only_redrawn(tab: BrowserTab, index: Int) {
 
 pub fn entrances(tab: BrowserTab) -> List<Text> { tab.texts(css(".member .entrance b")) }
 
+// What the page says of when the twins meet, and of how long they stay together.
+pub fn meeting(tab: BrowserTab) -> List<Text> {
+  tab.texts(css("#meeting b"))[1..] + tab.texts(css("#parting b"))
+}
+
 pub fn tempos(tab: BrowserTab) -> List<Text> { tab.texts(css(".member .tempos")) }
