@@ -1,6 +1,10 @@
 import test_tabs { css, open_tab, wait }
-import ./helpers { FakeSpeaker, Reel, Sounding, Tape, heard_from, listen, open_trio, pitches }
+import ./helpers {
+  FakeSpeaker, Reel, Sounding, Tape, heard_from, listen, open_piece, open_trio, pitches,
+}
 import ./rules/examples { Example }
+import ./rules/fixtures { crossing, trio }
+import ./rules/passage { Passage }
 import ./rules/room { second }
 import ./rules/twin { Name }
 
@@ -235,4 +239,52 @@ test "on a slow phone, twins who meet on the first note still begin it together"
   listen(500ms)
   meetings = Tape.heard().filter(it => it.tone.is_marked).map(it => it.time)
   expect meetings == List.filled(3, meetings[0])
+}
+
+test "case 8: a setting begins the pass again only if it changes the timing" {
+  set_time_limit(120s)
+  tab = open_piece(crossing(0, 100, 0))
+  tab.click("Play")
+  listen(1s)
+  tab.type("Ease", "3")
+  listen(1s)
+  todays = Score(Example.crossing.piece()).parts[0].steps.map(step => step.start / 1000)
+  expect milliseconds(:ada) == todays[..5]
+  opening = pitches(:ada)
+  tab.type("Length", "8")
+  listen(2s)
+  expect pitches(:ada) == opening + opening
+}
+
+// The star is on the last step, so a passage moves no note, and only shortens Eve's last.
+test "a setting that changes only the last step's length begins the pass again too" {
+  var piece = trio()
+  piece.melody.write(7, 3)
+  piece.melody.move_mark(7)
+  tab = open_piece(piece)
+  tab.click("Play")
+  listen(1s)
+  tab.click("Longer passage")
+  listen(1s)
+  expect pitches(:eve) == [48, 50, 48, 50]
+
+  // There's no room for a second step, so that changes nothing.
+  tab.click("Longer passage")
+  listen(1200ms)
+  expect pitches(:eve) == [48, 50, 48, 50, 52]
+}
+
+test "a walk that's drawn under a passage with no step outside it only holds the pass up" {
+  var piece = trio()
+  piece.melody.move_mark(0)
+  piece.passage = Passage { length: 8, tempo: 50 }
+  tab = open_piece(piece)
+  tab.click("Play")
+  listen(600ms)
+  for key in ["enter", "right"] { tab.press_in(css(".keys"), key) }
+  listen(3s)
+  expect pitches(:bob) == tune[..2]
+  tab.press(each("escape", "tab"))
+  listen(3s)
+  expect pitches(:bob) == tune
 }
