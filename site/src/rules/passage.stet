@@ -52,3 +52,24 @@ fn Passage.eased(self, own: Spot, away: Int) -> Spot {
   whole = @ease + 1
   own.at_depth((own.depth() * away + @line() * (whole - away) + whole / 2) / whole)
 }
+
+// Where a twin is when this fraction of its walk is behind it. It's on the line for the whole of
+// the passage, and in the middle of any other step it's where that step is timed from.
+pub fn Passage.spot_at(self, walk: Walk, melody: Melody, fraction: F64) -> Spot {
+  own = walk.spot_at(fraction)
+  if @length == 0 { return own }
+
+  steps_taken = fraction * F64(melody.steps.size)
+  gap = max(F64(melody.mark) - steps_taken, steps_taken - F64(melody.mark + @length))
+
+  // The nearest step's middle is one step away, though it's only half a step from the edge.
+  away = min(2.0 * gap, gap + 0.5)
+  share = (1.0 - away / F64(@ease + 1)).clamp(0.0, 1.0)
+  depth = F64(own.depth()) + F64(@line() - own.depth()) * share
+  own.at_depth(depth.round().to_int_clamped(0, 2 * room.floor_width))
+}
+
+// Where a twin is as it begins this step.
+pub fn Passage.footprint(self, walk: Walk, melody: Melody, step: Int) -> Spot {
+  @spot_at(walk, melody, F64(step) / F64(melody.steps.size))
+}

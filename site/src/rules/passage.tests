@@ -55,6 +55,43 @@ test "the line is where a twin has the passage's tempo" {
   }
 }
 
+test "a twin is drawn at the size that goes with each step's tempo" (sketch: Sketch) {
+  piece = sketch.piece()
+  for i, twin in piece.twins {
+    curve = piece.tempo_curve(i)
+    for step, time in curve {
+      fraction = (F64(step) + 0.5) / F64(curve.size)
+      drawn = piece.passage.spot_at(twin.walk, piece.melody, fraction).step_time(piece.pace)
+      expect (drawn - time).abs() <= time / 150
+    }
+  }
+}
+
+test "a twin is on the line from its star to the passage's end, and on its own walk beyond the ease" (
+  sketch: Sketch,
+) {
+  piece = sketch.piece()
+  (passage, tune, walk) = (piece.passage, piece.melody, piece.twins[0].walk)
+  for step in 0..=tune.steps.size {
+    footprint = passage.footprint(walk, tune, step)
+    gap = max(tune.mark - step, step - tune.mark - passage.length)
+    if passage.length == 0 or gap > passage.ease {
+      expect footprint == walk.spot_at(F64(step) / F64(tune.steps.size))
+    } else if gap <= 0 {
+      expect footprint.depth() == passage.line()
+    }
+  }
+}
+
+test "a twin walks to the line and back without a jump, even with no ease" {
+  piece = crossing(8, each(40, 100, 250), each(0, 1, 8))
+  path = List.filled_by(
+    4801,
+    i => piece.passage.spot_at(piece.twins[0].walk, piece.melody, F64(i) / 4800.0).point(),
+  )
+  for i in 1..path.size { expect path[i - 1].distance_to(path[i]) < 30.0 }
+}
+
 // From here on is a slow model, from the ticket's words and with nothing rounded.
 fn percent_at(depth: F64) -> F64 { 100.0 * (10_000.0 - 3.0 * depth) / (4000.0 + 3.0 * depth) }
 

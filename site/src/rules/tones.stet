@@ -46,7 +46,7 @@ spec fn sounds(tone: Tone, step: Step, piece: Piece, twin: Twin) -> Bool {
 fn sung(piece: Piece, index: Int, part: Part, step: Step) -> Tone {
   twin = piece.twins[index]
   degree = step.note else panic("the rests were left out")
-  spot = twin.walk.footprint(step.index, part.steps.size)
+  spot = piece.passage.footprint(twin.walk, piece.melody, step.index)
   Tone {
     twin: twin.name,
     instrument: twin.instrument,

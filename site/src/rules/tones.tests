@@ -1,4 +1,5 @@
 import ./fixtures { trio }
+import ./passage { Passage }
 
 fn heard(from: Micros, until: Micros) -> List<Tone> {
   of_all_twins(trio(), Score(trio()), Stretch { from, until })
@@ -17,4 +18,11 @@ test "the meeting is one note from each twin, heard from where it stands" {
   expect meeting.map(tone => (tone.instrument, tone.pitch, tone.side))
     == [(:music_box, 79, -1.0), (:marimba, 67, 0.0), (:harp, 55, 1.0)]
   expect heard(2_499_999, 2_500_000).is_empty()
+}
+
+test "in the passage, a twin is heard from where it has walked to" {
+  var piece = trio()
+  piece.passage = Passage { length: 2 }
+  ada = of_twin(piece, Score(piece), 0, whole_pass(Score(piece)))
+  expect ada.map(tone => tone.side) == [-1.0, -1.0, -1.0, 0.0, 0.0]
 }

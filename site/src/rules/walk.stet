@@ -50,11 +50,6 @@ pub fn Walk.spot_at(self, fraction: F64) -> Spot {
   Spot.nearest(@spots[leg].point().toward(@spots[leg + 1].point(), legs - F64(leg)))
 }
 
-// Where the twin is as it begins this step.
-pub fn Walk.footprint(self, step: Int, step_count: Int) -> Spot {
-  @spot_at(F64(step) / F64(step_count))
-}
-
 // How long each step takes, which is set by where the twin is in the middle of that step.
 pub fn Walk.tempo_curve(self, step_count: StepCount, pace: Pace) -> List<Micros> {
   claim result.size == step_count

@@ -5,7 +5,7 @@ import ./drawing
 import ./perspective
 import ./plotting
 import ./scenery { CornerLabels, Scenery }
-import ./trail { Trail }
+import ./trail { PassageLine, Trail }
 import ./walkers { Walkers }
 
 pub view Stage() {
@@ -37,8 +37,14 @@ pub view Stage() {
       on.pointercancel={if studio.is_dragging(:floor, event) { studio.cancel_drag() }}
     >
       <Scenery/>
+      if studio.piece.passage.length > 0 { <PassageLine passage={studio.piece.passage}/> }
       for twin in studio.piece.twins.sorted_by(twin => twin.name == @chosen) {
-        <Trail twin={twin} melody={studio.piece.melody} is_chosen={twin.name == @chosen}/>
+        <Trail
+          twin={twin}
+          melody={studio.piece.melody}
+          passage={studio.piece.passage}
+          is_chosen={twin.name == @chosen}
+        />
       }
       <Walkers/>
       <CornerLabels/>

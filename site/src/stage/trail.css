@@ -11,3 +11,6 @@ ellipse { fill: var(--twin) }
 
 .trail:not(.chosen) :not(.star) { opacity: 0.55 }
 .chosen polyline { stroke-width: 3.5 }
+.trail .detour { stroke-width: 2; stroke-dasharray: 2 6 }
+
+.line { stroke: var(--gold); stroke-width: 12; opacity: 0.35 }

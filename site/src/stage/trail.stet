@@ -1,29 +1,64 @@
 import ../rules/melody { Melody }
+import ../rules/passage { Passage }
+import ../rules/room { Spot, floor_width }
 import ../rules/twin { Twin }
 import ../rules/walk { Walk, leg_count }
 import ../svg
 import ./perspective { project, standing_at }
 
-// A walk, with a footprint where each note is played and a star at the marked one.
-pub view Trail(twin: Twin, melody: Melody, is_chosen: Bool) {
+// The floor is drawn warped, so a straight line on it needs several pieces.
+const line_pieces = 16
+
+// A twin crosses to the line in half a step if there's no ease, and may turn at a wall on the way.
+const detour_points_per_step = 8
+
+// The line across the slant on which the twins take the passage. In a corner it's just a dot.
+pub view PassageLine(passage: Passage) {
+  left = Spot { x: 0, y: floor_width }.at_depth(passage.line()).point()
+  right = Spot { x: floor_width, y: 0 }.at_depth(passage.line()).point()
+  spots = List.filled_by(
+    line_pieces + 1,
+    i => Spot.nearest(left.toward(right, F64(i) / F64(line_pieces))),
+  )
+
+  <polyline class="line" points={svg.points(spots.map(project))}/>
+}
+
+// A walk as it was drawn, and any detour from it to the passage's line. There's a footprint where
+// each note is played, and a star at the marked one.
+pub view Trail(twin: Twin, melody: Melody, passage: Passage, is_chosen: Bool) {
   <g class="trail twin-{twin.name.name}" class.chosen={is_chosen}>
     <polyline points={svg.points(twin.walk.spots.map(project))}/>
     <Arrowhead walk={twin.walk}/>
+    if passage.length > 0 {
+      <Detour walk={twin.walk} melody={melody} passage={passage}/>
+    }
     for step, note in melody.steps key step {
       if note is not none {
-        <ellipse rx="4.5" ry="3" transform={at_step(twin.walk, melody, step)}/>
+        <ellipse
+          rx="4.5"
+          ry="3"
+          transform={standing_at(passage.footprint(twin.walk, melody, step))}
+        />
       }
     }
     <polygon
       class="star"
       points={svg.star}
-      transform="{at_step(twin.walk, melody, melody.mark)} scale(1.5)"
+      transform="{standing_at(passage.footprint(twin.walk, melody, melody.mark))} scale(1.5)"
     />
   </g>
 }
 
-fn at_step(walk: Walk, melody: Melody, step: Int) -> Text {
-  standing_at(walk.footprint(step, melody.steps.size))
+view Detour(walk: Walk, melody: Melody, passage: Passage) {
+  first = max(melody.mark - passage.ease - 1, 0)
+  end = min(melody.mark + passage.length + passage.ease + 1, melody.steps.size)
+  points = List.filled_by((end - first) * detour_points_per_step + 1, i => {
+    steps_taken = F64(first) + F64(i) / F64(detour_points_per_step)
+    project(passage.spot_at(walk, melody, steps_taken / F64(melody.steps.size)))
+  })
+
+  <polyline class="detour" points={svg.points(points)}/>
 }
 
 view Arrowhead(walk: Walk) {

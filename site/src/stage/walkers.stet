@@ -31,7 +31,8 @@ fn walker_now(i: Int) -> Walker {
   }
 
   now = pose.at(studio.score.parts[i], player.position)
-  Walker { name: twin.name, spot: twin.walk.spot_at(now.progress), pose: now }
+  spot = studio.piece.passage.spot_at(twin.walk, studio.piece.melody, now.progress)
+  Walker { name: twin.name, spot, pose: now }
 }
 
 // Nearer twins are drawn over the others, but the chosen one comes in front of any on its own spot.
@@ -70,13 +71,14 @@ view Ripples(twin: Twin, part: Part) {
   for step in part.steps key step.index {
     glow = afterglow(player.position - step.start, ripple_lasts)
     if step.note is none or glow == 0.0 { continue }
+    footprint = studio.piece.passage.footprint(twin.walk, studio.piece.melody, step.index)
     radius = 62.0 - 48.0 * glow * glow
     <ellipse
       class="ripple twin-{twin.name.name}"
       rx={radius}
       ry={radius / 3.0}
       opacity={glow}
-      transform={standing_at(twin.walk.footprint(step.index, part.steps.size))}
+      transform={standing_at(footprint)}
     />
   }
 }

@@ -1,6 +1,6 @@
 import test_tabs { BrowserTab, css, open_tab }
-import ../helpers { FakeSpeaker, Reel, Tape, listen, open_piece, open_trio }
-import ../rules/fixtures { trio }
+import ../helpers { FakeSpeaker, Reel, Tape, listen, open_piece, open_trio, saved_piece }
+import ../rules/fixtures { crossing, trio }
 import ../rules/piece { Piece }
 import ../sound/speaker { Speaker }
 
@@ -117,4 +117,59 @@ test "nothing along the front wall covers those words, even as the twins meet" {
   for i in 1..8 {
     tab.point_at(css(".huge"), words.width * F64(i) / 8.0, words.height / 3.0)
   }
+}
+
+fn place_of(tab: BrowserTab, target: Str) -> Text {
+  tab.attribute(css(target), "transform") else panic("it isn't drawn")
+}
+
+// The line runs from 778, 1000 on the front wall to 1000, 778 on the right one.
+test "case 2: the stars are on the line, and so are the twins at 9 s, at twice their size" {
+  tab = open_piece(crossing(0, 50, 3))
+  drawn = tab.attribute(css(".trail.twin-ada polyline"), "points")
+  expect tab.count(css(".line")) == 0 and tab.count(css(".detour")) == 0
+  tab.type("Length", "8")
+  expect tab.attribute(css(".trail.twin-ada polyline:not(.detour)"), "points") == drawn
+  expect tab.count(css(".detour")) == 2
+  line = tab.attribute(css(".line"), "points") else ""
+  expect line.starts_with("737.4,520 ") and line.ends_with(" 902.8,477.4")
+
+  for _ in 0..36 { tab.press_in(css("#tangle"), "right") }
+  for (name, at) in [("ada", "translate(738.2 519.8)"), ("bob", "translate(902.1 477.6)")] {
+    expect place_of(tab, ".trail.twin-{name} .star") == "{at} scale(2) scale(1.5)"
+    expect place_of(tab, ".walker.twin-{name}") == "{at} scale(2)"
+    expect place_of(tab, ".ripple.twin-{name}") == "{at} scale(2)"
+  }
+}
+
+test "case 7: the twins stay in a corner from first to last" {
+  (tempo, corner) =
+    each((40, "translate(935 528) scale(2.5)"), (250, "translate(205 232) scale(0.4)"))
+  var piece = crossing(48, tempo, 8)
+  piece.melody.move_mark(0)
+  tab = open_piece(piece)
+  for x in [40.0, 300.0, 599.0] {
+    tab.point_at(css("#tangle"), x, 50.0)
+    tab.pointer_down()
+    tab.pointer_up()
+    expect place_of(tab, ".walker.twin-ada") == corner
+      and place_of(tab, ".walker.twin-bob") == corner
+  }
+}
+
+test "a twin who's led off the line follows the hand, and the line stays" {
+  var piece = trio()
+  piece.melody.move_mark(0)
+  piece.passage.length = 8
+  tab = open_piece(piece)
+  line = tab.attribute(css(".line"), "points")
+  expect place_of(tab, ".walker.twin-ada") == "translate(493.8 388) scale(1)"
+  tab.point_at(css("#room"), 494.0, 340.0)
+  tab.pointer_down()
+  tab.point_at(css("#room"), 1100.0, 600.0)
+  expect place_of(tab, ".walker.twin-ada") == "translate(935 528) scale(2.5)"
+  tab.pointer_up()
+  expect tab.attribute(css(".line"), "points") == line
+  piece.redraw(0, saved_piece(tab).twins[0].walk)
+  expect saved_piece(tab) == piece and piece.twins[0].walk.spots[0] == room.middle
 }
