@@ -57,8 +57,8 @@
 
 #grid > * { pointer-events: none }
 .tonic { grid-column: 1 / -1; background: #ffffff0a }
-.meeting, .cursor { grid-row: 1 / -1 }
-.meeting { background: #ffd76a1f }
+.together, .meeting, .cursor { grid-row: 1 / -1 }
+.together, .meeting { background: #ffd76a1f }
 #grid:focus-visible .cursor { background: #ffffff26 }
 .note { margin: 1px 0 0 1px; border-radius: 4px; background: #d9d0f0 }
 .note.marked { background: var(--gold); box-shadow: 0 0 10px #ffd76a99 }

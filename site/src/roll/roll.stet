@@ -2,6 +2,7 @@
 import icons { Icon }
 import ../player
 import ../rules/melody { Melody, degree_count }
+import ../rules/passage { Passage }
 import ../rules/scale { Scale }
 import ../studio
 import ./writing
@@ -20,7 +21,7 @@ pub view Roll() {
       </div>
       <div id="scroller" class="scroller" style.--steps={studio.piece.melody.steps.size}>
         <Stars tune={studio.piece.melody}/>
-        <Grid tune={studio.piece.melody} scale={studio.piece.scale}/>
+        <Grid tune={studio.piece.melody} scale={studio.piece.scale} passage={studio.piece.passage}/>
       </div>
     </div>
     <Controls tune={studio.piece.melody}/>
@@ -43,7 +44,7 @@ view Stars(tune: Melody) {
   </div>
 }
 
-view Grid(tune: Melody, scale: Scale) {
+view Grid(tune: Melody, scale: Scale, passage: Passage) {
   <div
     id="grid"
     tabindex="0"
@@ -59,6 +60,13 @@ view Grid(tune: Melody, scale: Scale) {
       if scale.is_tonic(degree) {
         <div class="tonic" style.grid-row={degree_count - degree}></div>
       }
+    }
+    if passage.length > 0 {
+      <div
+        class="together"
+        style.grid-column-start={tune.mark + 1}
+        style.grid-column-end={tune.mark + passage.steps_within(tune) + 1}
+      ></div>
     }
     <div class="meeting" style.grid-column={tune.mark + 1}></div>
     <div id="cursor" class="cursor" style.grid-column={writing.cursor + 1}></div>

@@ -290,3 +290,16 @@ test "an edit leaves the grid where it's been scrolled to, but opening the piece
   open_example(tab, "Eye to eye")
   expect_star_in_sight(tab)
 }
+
+test "the passage's steps are shaded, as far as the melody goes" {
+  set_time_limit(120s)
+  tab = open_trio()
+  expect tab.count(css("#grid .together")) == 0
+  for (length, steps_shaded) in [("1", 1.0), ("3", 3.0), ("48", 4.0)] {
+    tab.type("Length", length)
+    (grid, shade) = (tab.bounding_box(css("#grid")), tab.bounding_box(css("#grid .together")))
+    step_width = grid.width / 8.0
+    expect (shade.x - grid.x - 4.0 * step_width).abs() < 1.0
+    expect (shade.width - steps_shaded * step_width).abs() < 1.0 and shade.height == grid.height
+  }
+}

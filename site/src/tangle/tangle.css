@@ -3,6 +3,7 @@ svg { width: 100%; margin-block: auto; cursor: ew-resize; touch-action: pan-y; u
 text { fill: var(--twin, var(--muted-foreground)); font-size: 11px }
 .time { text-anchor: middle }
 .rule { stroke: #ffffff12 }
+.together { fill: var(--gold); opacity: 0.12 }
 .crosshair { stroke: var(--gold); stroke-dasharray: 2 3; opacity: 0.6 }
 .playhead { stroke: #fff; stroke-width: 1.5 }
 .knot { fill: var(--gold); filter: drop-shadow(0 0 5px var(--gold)) }

@@ -83,6 +83,12 @@ view Timeline() {
 }
 
 view Guides() {
+  if studio.score.parting is some(parting) {
+    <path
+      class="together"
+      d="M{@knot.x} {chart.top}H{@layout.x(parting)}V{chart.bottom}H{@knot.x}Z"
+    />
+  }
   for label in @layout.labeled_seconds() {
     x = @layout.x(label * second)
     <path class="rule" d="M{x} {chart.top}V{chart.bottom}"/>

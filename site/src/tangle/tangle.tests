@@ -70,3 +70,12 @@ test "half the pace takes twice the time, and the meeting can be heard from just
   expect pitches(:eve) == [52, 55]
   expect Tape.heard().count(it => it.tone.is_marked) == 3
 }
+
+// Two steps at half the pace take a second, and Eve's last two then end the pass at 4.75 seconds.
+test "the passage is shaded from the meeting until the twins part" {
+  tab = open_trio()
+  expect tab.count(css("#tangle .together")) == 0
+  tab.type("Tempo", "50")
+  tab.type("Length", "2")
+  expect tab.attribute(css("#tangle .together"), "d") == "M329.5 10H445.3V206H329.5Z"
+}
