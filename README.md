@@ -18,7 +18,7 @@ It's written in Stet, whose pages are experimental, and has been tried only in C
 - **Write the melody.** Click or sweep across the grid, and click a note to erase it. The arrow keys, Delete and Enter work there too.
 - **Choose where they meet.** Click the star above a note. That note can't be erased while it has the star. When the page loads or a piece is opened, a grid that's too wide to fit scrolls to the star.
 - **Hold them together.** Give the passage a length, and every twin takes that many eighths at one tempo, beginning with the star. Each of its three settings has a slider, which takes effect when it's let go, and buttons that move it by one. A drag or a press is one step of Undo.
-- **Keep it.** The browser remembers one piece, even through a crash, and all its tabs share that. Undo lasts until you leave the page or make a change in another tab. Share gives a link, a WAV file or a MIDI file, and Pieces has four examples and an empty room. A WAV file can take several seconds, so a notice stays up until it's handed over, and another says if the recording fails.
+- **Keep it.** The browser remembers one piece, even through a crash, and all its tabs share that. Undo lasts until you leave the page or make a change in another tab. Share gives a link, a WAV file or a MIDI file, and Pieces has five examples and an empty room. A WAV file can take several seconds, so a notice stays up until it's handed over, and another says if the recording fails.
 
 A walk is divided evenly among the melody's eighth notes, so where it goes matters, and how fast you drew it doesn't. The pace is the tempo in the middle of the room, and the two corners are 2.5 times quicker and slower.
 

@@ -1,5 +1,6 @@
 // The pieces that come with the page.
 import ./melody
+import ./passage { Passage }
 import ./piece { Piece }
 import ./room { Pace }
 import ./routes { Route, guided_by }
@@ -11,6 +12,7 @@ pub table Example | title: Str             | summary: Str {
   crossing        | "Crossing"             | "One speeds up as one slows, after Nancarrow"
   jacques         | "Frère Jacques, late"  | "A round that only agrees on its last note"
   rain            | "Rain on the skylight" | "Six twins, circling slowly"
+  arm_in_arm      | "Arm in arm"           | "Four unlike walks, held together for two bars"
   blank           | "Empty room"           | "Two twins and one note, to start your own"
 }
 
@@ -20,6 +22,7 @@ pub fn Example.piece(self) -> Piece {
     :crossing => crossing()
     :jacques => jacques()
     :rain => rain()
+    :arm_in_arm => arm_in_arm()
     :blank => blank()
   }
 }
@@ -68,6 +71,19 @@ fn rain() -> Piece {
     voice(:pip, :harp, :middle, [(200, 180), (700, 160), (820, 480), (480, 760)]),
     voice(:viv, :flute, :middle, [(520, 960), (120, 760), (180, 440), (620, 380)]),
   ])
+}
+
+// One dashes, one trudges, one spirals and one stands still, so only the passage unites them.
+fn arm_in_arm() -> Piece {
+  var piece = compose("3.5.7.53 4.6.8.79 *a.9a8.7. 8.786.5. 6.8.6.45 4.653...", :major, 120, [
+    voice(:ada, :music_box, :high, [(20, 220), (120, 20), (780, 20), (460, 140), (20, 40)]),
+    voice(:bob, :reed, :low, [(980, 760), (820, 900), (420, 860), (600, 1000), (960, 960)]),
+    Twin { name: :eve, walk: Route.spiral.walk(:eve), instrument: :harp },
+    voice(:otto, :flute, :middle, [(60, 760)]),
+  ])
+
+  piece.passage = Passage { length: 16, tempo: 90, ease: 3 }
+  piece
 }
 
 fn blank() -> Piece {
