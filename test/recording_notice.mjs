@@ -11,6 +11,7 @@ const longestPiece = {
   melody: { steps: Array.from({ length: 48 }, (_, step) => step % 12), mark: 24 },
   scale: "major",
   pace: 50,
+  passage: { length: 16, tempo: 40, ease: 8 },
   twins: ["ada", "bob", "eve", "otto", "pip", "viv"]
     .map(name => ({ name, walk: standingAt(1000), instrument: "harp", register: "middle" })),
 }

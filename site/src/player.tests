@@ -3,7 +3,7 @@ import ./helpers {
   FakeSpeaker, Reel, Sounding, Tape, heard_from, listen, open_piece, open_trio, pitches,
 }
 import ./rules/examples { Example }
-import ./rules/fixtures { crossing, trio }
+import ./rules/fixtures { crossing, crossing_with_eve, trio }
 import ./rules/passage { Passage }
 import ./rules/room { second }
 import ./rules/twin { Name }
@@ -287,4 +287,32 @@ test "a walk that's drawn under a passage with no step outside it only holds the
   tab.press(each("escape", "tab"))
   listen(3s)
   expect pitches(:bob) == tune
+}
+
+test "case 6: the passage's six notes sound together in all three voices" {
+  set_time_limit(120s)
+  tab = open_piece(crossing_with_eve())
+  tab.set_frame_rate(2)
+  tab.click("Play")
+  listen(12s)
+  times = heard_from(:ada)[24..30].map(it => it.time)
+  expect times.map(time => (time - times[0]) / 1000) == [0, 909, 1818, 2272, 2727, 3181]
+  for name in [Name.bob, Name.eve] { expect heard_from(name)[24..30].map(it => it.time) == times }
+}
+
+test "case 7: in a passage that fills the melody, each twin plays all 45 notes once" {
+  set_time_limit(120s)
+  (pace, tempo, lasting) = each((50, 40, 76s), (180, 250, 7s))
+  var piece = crossing(48, tempo, 8)
+  piece.pace = pace
+  piece.melody.move_mark(0)
+  tab = open_piece(piece)
+  tab.click("Repeat")
+  tab.click("Play")
+  tab.hide()
+  listen(lasting)
+  written = piece.melody.steps.filter_map(note => note.map(degree => piece.scale.pitch(degree)))
+  expect written.size == 45 and pitches(:ada) == written.map(pitch => pitch + 12)
+  expect pitches(:bob) == written.map(pitch => pitch - 12)
+  expect milliseconds(:ada) == milliseconds(:bob)
 }

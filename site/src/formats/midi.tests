@@ -1,4 +1,4 @@
-import ../rules/fixtures { Sketch, standing_at, trio }
+import ../rules/fixtures { Sketch, crossing, standing_at, trio }
 import ../rules/scale { Scale }
 import ../rules/twin { Register }
 
@@ -122,4 +122,14 @@ test "every track has every note, and the marked ones are on one tick" (
     expect notes.map(note => note.end)
       == notes[1..].map(note => note.start) + [score.parts[i].exit() / 1000]
   }
+}
+
+// Steps 26 and 28 are rests, so steps 25 to 33 have notes 25 to 31.
+test "case 1: the passage's notes, and the next, each have one tick in both tracks" {
+  [ada, bob] = read_tracks(encode(crossing(8, 100, 0))) else panic("there are two twins")
+  together =
+    List.filled_by(45, i => i + 1).filter(n => ada.notes[n - 1].start == bob.notes[n - 1].start)
+  expect together == [25, 26, 27, 28, 29, 30, 31]
+  expect ada.notes[24..31].map(note => note.start - ada.notes[24].start)
+    == [0, 454, 909, 1136, 1363, 1591, 1818]
 }

@@ -4,6 +4,7 @@ import ./melody { Degree }
 import ./passage { Ease, Length, Passage, Tempo }
 import ./piece { Piece }
 import ./room { Pace, Spot }
+import ./routes { Route }
 import ./twin { Name, Twin }
 import ./walk { Walk }
 
@@ -29,6 +30,13 @@ pub fn trio() -> Piece {
 pub fn crossing(length: Length, tempo: Tempo, ease: Ease) -> Piece {
   var piece = Example.crossing.piece()
   piece.passage = Passage { length, tempo, ease }
+  piece
+}
+
+// The three voices are in three octaves, and have notes 25 to 30 together from 7.94 s, at 66 bpm.
+pub fn crossing_with_eve() -> Piece {
+  var piece = crossing(8, 50, 3)
+  piece.add_twin(Route.slow_down.walk(:eve))
   piece
 }
 

@@ -2,7 +2,7 @@
 import json
 import math { tau }
 import test_tabs { becomes_true, open_tab }
-import ../rules/fixtures { standing_at, trio }
+import ../rules/fixtures { crossing_with_eve, standing_at, trio }
 import ../rules/twin { Instrument }
 
 with test_tabs
@@ -58,6 +58,18 @@ test "every note of every twin is heard to begin, at its pitch and its time" {
     for i, hertz in [261.6, 293.7, 329.6, 392.0, 440.0] {
       before = strength(samples, octave * hertz, times[i] - 0.08)
       expect strength(samples, octave * hertz, times[i] + 0.01) > 3.0 * before
+    }
+  }
+}
+
+test "case 6: each note of the passage begins in all three octaves at once" {
+  set_time_limit(120s)
+  samples = download(crossing_with_eve())
+  for (step, hertz) in [(0, 523.3), (2, 392.0), (4, 523.3), (5, 415.3), (6, 392.0), (7, 311.1)] {
+    time = 7.94 + F64(step) * 30.0 / 66.0
+    for octave in [0.5, 1.0, 2.0] {
+      before = strength(samples, octave * hertz, time - 0.09)
+      expect strength(samples, octave * hertz, time + 0.01) > 3.0 * before
     }
   }
 }
