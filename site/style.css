@@ -23,6 +23,10 @@ html, body, .page { background: var(--night) }
 
 .page { max-width: 1560px; margin: 0 auto; padding: 0 16px 8px }
 .page > header { display: flex; flex-wrap: wrap; align-items: center; gap: 8px 24px; padding: 8px 0 }
+
+/* A huge twin's spotlight reaches up this far, and mustn't take a click from a button. */
+.page > header { position: relative; z-index: 1 }
+
 .toolbar { --gap: 2px; margin-left: auto }
 .play { min-width: 6.4em }
 .transport [aria-pressed="true"] svg { color: var(--gold) }

@@ -3,6 +3,7 @@ import ../helpers { FakeSpeaker, Reel, Tape, listen, open_piece, open_trio, save
 import ../rules/fixtures { crossing, trio }
 import ../rules/piece { Piece }
 import ../sound/speaker { Speaker }
+import ../rules/passage
 
 with test_tabs, Tape = Reel {}, Speaker = FakeSpeaker {}
 
@@ -172,4 +173,22 @@ test "a twin who's led off the line follows the hand, and the line stays" {
   expect tab.attribute(css(".line"), "points") == line
   piece.redraw(0, saved_piece(tab).twins[0].walk)
   expect saved_piece(tab) == piece and piece.twins[0].walk.spots[0] == room.middle
+}
+
+// A huge twin's spotlight reaches out of the picture, and a slow passage makes every twin huge.
+test "a spotlight is never in the way of a button" {
+  set_time_limit(120s)
+  var piece = crowd(List.filled_by(6, i => Spot { x: 1000 - 100 * i, y: 1000 }))
+  piece.melody.move_mark(0)
+  piece.passage = passage.Passage { length: 8, tempo: 50 }
+  tab = open_piece(piece)
+  tab.resize(1280, 800)
+  tab.press_in(css("#tangle"), "right")
+  expect tab.count(css(".spotlight")) == 6
+  for label in ["Hear them meet", "Rewind", "Repeat"] {
+    box = tab.bounding_box(label)
+    for i in 1..4 {
+      tab.point_at(label, box.width * F64(i) / 4.0, box.height / 2.0)
+    }
+  }
 }
