@@ -23,13 +23,46 @@ pub fn Passage.steps_within(self, melody: Melody) -> Int {
 }
 
 // This comes from the tempo and not from the line, whose rounding would add up over many steps.
-pub fn Passage.step_time(self, pace: Pace) -> Micros { room.middle.step_time(pace) * 100 / @tempo }
+pub fn Passage.step_time(self, pace: Pace) -> Micros {
+  claim room.shortest_step <= result <= room.longest_step
+
+  // It's an eighth note at that percentage of the pace, to within four microseconds.
+  claim 0 <= 30 * room.second * 100 / (pace * @tempo) - result <= 4
+
+  room.middle.step_time(pace) * 100 / @tempo
+}
 
 // Where along the slant a twin has the passage's tempo.
 pub fn Passage.line(self) -> Depth { room.depth_with_tempo(@tempo) }
 
 // How long each step takes for a twin who has this walk.
 pub fn Passage.tempo_curve(self, walk: Walk, melody: Melody, pace: Pace) -> List<Micros> {
+  spec drawn = walk.tempo_curve(melody.steps.size, pace)
+  spec last = melody.mark + @length - 1
+  claim result.size == melody.steps.size
+  claim every time in result { room.shortest_step <= time <= room.longest_step }
+
+  // Without a length, the other two settings have no effect.
+  claim if @length == 0 { result == drawn }
+
+  // The passage goes at its tempo, and a step beyond the ease keeps its own.
+  claim every step, time in result {
+    if melody.mark <= step <= last { time == @step_time(pace) }
+  }
+
+  claim every step, time in result {
+    if step < melody.mark - @ease or step > last + @ease { time == drawn[step] }
+  }
+
+  // The ease is the same going in and coming out.
+  claim every step, time in result {
+    every k in 1..=@ease {
+      if @length > 0 and (step == melody.mark - k or step == last + k) {
+        time == @eased(walk.mid_step(step, result.size), k).step_time(pace)
+      }
+    }
+  }
+
   own = walk.tempo_curve(melody.steps.size, pace)
   if @length == 0 { return own }
 
@@ -48,6 +81,14 @@ pub fn Passage.tempo_curve(self, walk: Walk, melody: Melody, pace: Pace) -> List
 // Where a twin is when it's `away` steps from the passage, and its walk has reached `own`.
 fn Passage.eased(self, own: Spot, away: Int) -> Spot {
   require 1 <= away <= @ease
+
+  // It has gone (E + 1 - k) / (E + 1) of the way to the line, to the nearest whole depth.
+  spec gone = result.depth() - own.depth()
+  spec way = @line() - own.depth()
+  claim 2 * (gone * (@ease + 1) - way * (@ease + 1 - away)).abs() <= @ease + 1
+
+  // It never sets off the wrong way, or overshoots.
+  claim 0 <= gone <= way or way <= gone <= 0
 
   whole = @ease + 1
   own.at_depth((own.depth() * away + @line() * (whole - away) + whole / 2) / whole)

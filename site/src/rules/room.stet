@@ -61,6 +61,8 @@ pub fn Spot.shifted(self, distance: Shift) -> Spot? {
 
 // Goes straight along the slant to this depth, and then along any wall that's in the way.
 pub fn Spot.at_depth(self, depth: Depth) -> Spot {
+  claim result.depth() == depth
+
   x = (@x + (depth - @depth()) / 2).clamp(max(depth - floor_width, 0), min(depth, floor_width))
   Spot { x, y: depth - x }
 }

@@ -38,6 +38,29 @@ pub fn Score.new(piece: Piece) -> Score {
   // The marked note begins at the same instant in all voices.
   claim every part in result.parts { part.steps[piece.melody.mark].start == result.meeting }
 
+  // So does every step of the passage, whatever the walks, and they part as its last one ends.
+  spec mark = piece.melody.mark
+  spec end = min(mark + piece.passage.length, piece.melody.steps.size)
+  spec step_time = piece.passage.step_time(piece.pace)
+  claim every part in result.parts {
+    every i in mark..end {
+      part.steps[i].start == result.meeting + (i - mark) * step_time
+    }
+  }
+
+  claim every part in result.parts {
+    result.parting == if end == mark { none } else { some(part.steps[end - 1].end()) }
+  }
+
+  // With no passage, each twin is timed by its drawn walk alone.
+  claim piece.passage.length > 0 or every i, part in result.parts {
+    follows(
+      part,
+      piece.melody,
+      piece.twins[i].walk.tempo_curve(piece.melody.steps.size, piece.pace),
+    )
+  }
+
   // Each twin has the whole melody, and no tempo curve is bent to make them meet.
   claim every i, part in result.parts { follows(part, piece.melody, piece.tempo_curve(i)) }
 

@@ -108,6 +108,22 @@ pub proof fn a_twin_plays_the_melody(piece: Piece, score: Score, index: Int) {
   prove every i, step in steps { (step.start == score.meeting) == (i == piece.melody.mark) }
 }
 
+// Each note of the passage begins at an instant that doesn't depend on which twin plays it.
+pub proof fn the_passage_is_played_together(piece: Piece, score: Score, index: Int, step: Int) {
+  require score == Score(piece) and 0 <= index < piece.twins.size
+  require 0 <= step - piece.melody.mark < piece.passage.length
+  require piece.melody.note_at(step) is not none
+
+  spec played = of_twin(piece, score, index, whole_pass(score))
+  claim played[piece.melody.note_number(step) - 1].start
+    == score.meeting + (step - piece.melody.mark) * piece.passage.step_time(piece.pace)
+
+  spec steps = score.parts[index].steps
+  a_pass_has_every_note(piece, index)
+  without_rests(steps, piece.melody.steps)
+  prove played[piece.melody.note_number(step) - 1].start == steps[step].start
+}
+
 // Leaving out a part's rests leaves the melody's notes, in order.
 proof fn without_rests(steps: [Step], written: [Degree?]) {
   require steps.size == written.size and every i, step in steps { step.note == written[i] }
