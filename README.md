@@ -1,6 +1,6 @@
 # Twins in a Slanted Room
 
-Two to six twins sing one melody in a trick room. Toward one corner they become tiny and quick, and toward the other, huge and slow. You draw their walks and put a star on one note. The page works backward to find each twin's entrance, so that the tangle snaps together on that note. It synthesizes its own sound.
+Two to six twins sing one melody in a trick room. Toward one corner they become tiny and quick, and toward the other, huge and slow. You draw their walks and put a star on one note. The page works backward to find each twin's entrance, so that the tangle snaps together on that note, and can hold them together for a passage. It synthesizes its own sound.
 
 It's written in Stet, whose pages are experimental, and has been tried only in Chromium.
 
@@ -17,14 +17,14 @@ It's written in Stet, whose pages are experimental, and has been tried only in C
 - **Try a tempo.** Quicker and Slower move the whole walk along the slant, by about a tenth of its tempo, and a part that meets a wall slides along it. If any part would have to go beyond the tiny or the huge corner, the press changes nothing, and the page says so.
 - **Write the melody.** Click or sweep across the grid, and click a note to erase it. The arrow keys, Delete and Enter work there too.
 - **Choose where they meet.** Click the star above a note. That note can't be erased while it has the star. When the page loads or a piece is opened, a grid that's too wide to fit scrolls to the star.
-- **Hold them together.** Give the passage a length, and every twin takes that many eighths at one tempo, beginning with the star. Each of its three settings has a slider, which takes effect when it's let go, and buttons that move it by one. A drag or a press is one step of Undo.
+- **Hold them together.** Give the passage a length, and every twin takes that many eighths at one tempo, beginning with the star. Each of its three settings has a slider, which takes effect when it's let go, and buttons that move it by one. A drag or a press is one step of Undo. The grid and the tangle shade the passage. The room shows its line in gold, each drawn walk as a solid line, and each twin's way between the two as a dotted one.
 - **Keep it.** The browser remembers one piece, even through a crash, and all its tabs share that. Undo lasts until you leave the page or make a change in another tab. Share gives a link, a WAV file or a MIDI file, and Pieces has five examples and an empty room. A WAV file can take several seconds, so a notice stays up until it's handed over, and another says if the recording fails.
 
 A walk is divided evenly among the melody's eighth notes, so where it goes matters, and how fast you drew it doesn't. The pace is the tempo in the middle of the room, and the two corners are 2.5 times quicker and slower.
 
-The passage's **length** is 0 to 48 eighths, and at 0 its other settings have no effect. Its **tempo** is 40 to 250% of the pace, and is a line across the room's slant. Its **ease** is 0 to 8 eighths on each side. With an ease of E, a twin who's k steps from the passage is (E + 1 − k) / (E + 1) of the way along the slant from its own walk to the line. The passage moves with the star, and whatever falls outside the melody is left out until there's room. It never changes a drawn walk, and no edit to a walk or to the melody changes its settings. Older links and saved pieces open with a length of 0, a tempo of 100% and an ease of 0.
+The passage's **length** is 0 to 48 eighths, and at 0 its other settings have no effect. Its **tempo** is 40 to 250% of the pace, and is a line across the room's slant. Its **ease** is 0 to 8 eighths on each side. With an ease of E, a twin who's k steps from the passage is (E + 1 − k) / (E + 1) of the way along the slant from its own walk to the line. The passage moves with the star, and whatever falls outside the melody is left out until there's room. A twin is on the line from its star to the end of the passage's last step, so with no ease it crosses in the half step on each side. The passage never changes a drawn walk, and no edit to a walk or to the melody changes its settings. Older links and saved pieces open with a length of 0, a tempo of 100% and an ease of 0.
 
-A change to the timing begins the pass again, since carrying on would make twins skip or repeat notes. So does giving up a half-drawn walk. New notes and instruments are heard without starting over, within about two seconds, even in a hidden tab. So when a note is written or erased during a pass, twins who have passed that step take up the change on the next pass.
+A change to the timing begins the pass again, since carrying on would make twins skip or repeat notes. So does giving up a half-drawn walk, if it had changed the timing. Under a passage that fills the melody it can't, and the pass just waits while you draw. New notes and instruments are heard without starting over, within about two seconds, even in a hidden tab. So when a note is written or erased during a pass, twins who have passed that step take up the change on the next pass.
 
 A phone allows no sound until a finger has first been lifted. So the first tap's note sounds as you let go, and a twin who's led by the very first touch sings only then.
 
@@ -37,6 +37,20 @@ The rules are in site/src/rules, which has no vars or views. Time there is in wh
 **Proved.** Every piece has a marked note and a score. That note starts at the same microsecond for every twin, in the score and in the tones that are made from it, with no tempo curve bent to get it there (melody.stet, score.stet, tones.stet). The player moves all the tones of a stretch onto the speaker's clock by the same amount, and hands them over in order of time (player.stet).
 
 **Only tested:** that they sound together, live and in the WAV file, and fall on one MIDI tick. Live, a device has to build a stretch's first tones within 50 ms, or they're late.
+
+**The passage** begins on this note. It changes the tempo curves first, and the entrances are worked backward from those, so all of this holds with it too.
+
+### Every note of the passage begins at the same instant in all voices
+
+**Proved.** Whatever the walks, each step of the passage starts at the same microsecond for every twin, in the score and in the tones, and the score's parting is the end of the last step that fits (score.stet, tones.stet). Each of those steps is an eighth at the passage's tempo, to within four microseconds. A step of the ease is timed from its fraction of the way to the line, to the nearest two-thousandth of the slant, and never from beyond the line. Every other step takes just the time that the drawn walk gives it (passage.stet).
+
+**Only tested:** that the line is where a twin has the passage's tempo, that the twins, their stars and the shading are drawn in the right places, that each control changes its own setting, and that the notes are together live and in the WAV and MIDI files.
+
+### With a length of 0, the passage's other settings change no timing
+
+**Proved.** Each twin's steps then take exactly the times of its drawn walk, whatever the passage's tempo and ease (passage.stet, score.stet).
+
+**Only tested:** that those are the times that the page gave before it had passages, and that older links and saved pieces open with a length of 0.
 
 ### Each twin plays every note once per pass, in order
 
@@ -55,17 +69,23 @@ The rules are in site/src/rules, which has no vars or views. Time there is in wh
 - which pitch each degree of a scale has
 - the sound that the synthesizer makes, and the bytes of the MIDI and WAV files
 
+**The passage** changes only how long steps take, and these proofs cover every setting. It's only tested that a setting begins the pass again just when it changes the timing.
+
 ### Redrawing one walk changes no other twin's tempo curve
 
 **Proved.** A redraw changes one walk and nothing else in the piece (piece.stet). The buttons for a walk can only redraw the chosen twin. A move of the pointer in the room can only do that to a draft, which began as the saved piece. The room's keys can do the same, and keep the draft (studio.stet, twin_controls.stet, drawing.stet, plotting.stet). Entrances are never stored, so they're worked out afresh for each change.
 
 **Only tested:** that a press chooses the twin under it, that letting go keeps the draft, and that what's kept is saved, with another tab open too.
 
+**The passage** is part of the curves that are proved not to change, its ease included. Its line is set by its tempo alone, and a redraw is proved to leave its settings alone.
+
 ### Walking toward the huge corner never makes a twin smaller or quicker
 
 **Proved.** That holds for any two spots, and no part of the floor is flat (room.stet). Each step takes the time of a spot on the right one of the walk's 48 legs. So a walk that heads for the huge corner never speeds up, one that heads for the tiny corner never slows down, and one straight across keeps its tempo (walk.stet).
 
-**Only tested:** turning a drawn line into a walk, which rounds it to a thousandth of the room, where on its leg a step falls, that the twin is drawn there, and that a piece gives each twin the curve of its own walk.
+**Only tested:** turning a drawn line into a walk, which rounds it to a thousandth of the room, where on its leg a step falls, that the twin is drawn there, and that a piece with a passage makes each twin's curve from its own walk.
+
+**The passage** takes a twin off its drawn walk, so what's said here of a whole walk holds only outside the passage and its ease. A twin whose walk heads for the huge corner does speed up on its way to a quicker line, and gets smaller as it does.
 
 ### Quicker and Slower keep a curve's shape
 
@@ -73,11 +93,15 @@ The rules are in site/src/rules, which has no vars or views. Time there is in wh
 
 **Only tested:** that each button moves the chosen twin's own walk, how far and which way, and that a refusal says so and leaves Undo and playback alone.
 
+**The passage** stays where it is, so the shape that's kept is the drawn walk's. A press changes the tempos of the ease only in part, and that of the passage not at all. It's refused if the drawn walk would pass a corner, even on steps that the twin takes on the line.
+
 ### An edit to the melody changes only the steps that were edited
 
 **Proved.** Writing or erasing a note changes no other step, and Clear keeps just the starred note. Adding a bar puts rests on the end, and removing one takes off just the last. None of them moves the star, and moving it changes no note (melody.stet).
 
 **Only tested:** that a click, a sweep, a key or a button makes the right edit to the right steps.
+
+**The passage** isn't part of the melody, so these edits can't reach its settings. Moving the star moves it, and adding or removing a bar changes how much of it fits.
 
 ### A new note or instrument is heard within about two seconds
 
@@ -85,18 +109,21 @@ The rules are in site/src/rules, which has no vars or views. Time there is in wh
 
 **Only tested:** that a change in another tab reaches this one.
 
+**The passage** makes no difference to this. Writing or erasing a note in it changes no timing, since it counts rests as well as notes.
+
 ### The rest
 
-A link or a saved piece is checked as it's read, and refused if it would break a rule of the melody, the walks or the twins. The page then says so. A link has no checksum, so damage that spells another piece opens that one. The pictures and figures, the other gestures, Undo, saving and links are only tested, as is that an old link sounds as it did.
+A link or a saved piece is checked as it's read, and refused if it would break a rule of the melody, the walks or the twins, or if a setting of the passage is out of range. The page then says so. A link has no checksum, so damage that spells another piece opens that one. The pictures and figures, the other gestures, Undo, saving and links are only tested, as is that an old link sounds as it did.
 
 The scripts in test/ run the built page in Chromium. live_sound.mjs listens to its samples through Play, Pause and Rewind, and first_touch.mjs touches it while the browser is still holding sound back. lost_release.mjs lets go of the mouse without telling the page, and crash.mjs kills the browser after a change. recording_notice.mjs records the longest piece, and makes other recordings stall and fail. None has a real phone or loudspeaker, and the instruments were balanced by measurement and not by ear.
 
 ## The code
 
-In site/src, studio.stet holds the piece and its history, and player.stet plays it. The four panels are stage/, cast/, roll/ and tangle/, with toolbar/ above them. sound/ has the synthesizer, and formats/ writes links and files.
+In site/src, studio.stet holds the piece and its history, and player.stet plays it. The five panels are stage/, cast/, passage/, roll/ and tangle/, with toolbar/ above them. sound/ has the synthesizer, and formats/ writes links and files.
 
-It uses Stet's look, icons, menus, dialog, toasts, tooltips, shortcuts and undo. It leaves out three parts that might have fitted:
+It uses Stet's look, icons, menus, dialog, toasts, tooltips, shortcuts and undo. It leaves out four parts that might have fitted:
 
 - extra/data_table, since the twins' rows are buttons that choose one, with nothing to sort or filter
 - extra/zoomable, since a drag in the room draws and a drag in the tangle moves the playhead, where it would pan
+- widgets/range_slider, since it has two thumbs, and the passage always begins at the star
 - extra/panes, since the pictures have fixed proportions, and stack on a phone

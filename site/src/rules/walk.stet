@@ -1,5 +1,5 @@
 // A twin's walk over the floor. It's taken once for each pass, in as many equal steps as the melody
-// has, so it's also the twin's tempo curve.
+// has, so it's also the twin's tempo curve, wherever a passage doesn't draw the twin away from it.
 import json { Json }
 import ./melody { StepCount }
 import ./room { Micros, Pace, Shift, Spot }
