@@ -18,13 +18,16 @@ It's written in Stet, whose pages are experimental, and has been tried only in C
 - **Write the melody.** Click or sweep across the grid, and click a note to erase it. The arrow keys, Delete and Enter work there too.
 - **Choose where they meet.** Click the star above a note. That note can't be erased while it has the star. When the page loads or a piece is opened, a grid that's too wide to fit scrolls to the star.
 - **Hold them together.** Give the passage a length, and every twin takes that many eighths at one tempo, beginning with the star. Each of its three settings has a slider, which takes effect when it's let go, and buttons that move it by one. A drag or a press is one step of Undo. The grid and the tangle shade the passage. The room shows its line in gold, each drawn walk as a solid line, and each twin's way between the two as a dotted one.
+- **Let it swing.** Swing is beside the pace, under the tangle. Like the passage's settings, it has a slider and buttons that move it by one, and a drag or a press is one step of Undo. The tangle's ticks, the grid's lights, and the room's footprints, stars and ripples go with the sound. The grid's columns stay even.
 - **Keep it.** The browser remembers one piece, even through a crash, and all its tabs share that. Undo lasts until you leave the page or make a change in another tab. Share gives a link, a WAV file or a MIDI file, and Pieces has five examples and an empty room. A WAV file can take several seconds, so a notice stays up until it's handed over, and another says if the recording fails.
 
 A walk is divided evenly among the melody's eighth notes, so where it goes matters, and how fast you drew it doesn't. The pace is the tempo in the middle of the room, and the two corners are 2.5 times quicker and slower.
 
 The passage's **length** is 0 to 48 eighths, and at 0 its other settings have no effect. Its **tempo** is 40 to 250% of the pace, and is a line across the room's slant. Its **ease** is 0 to 8 eighths on each side. With an ease of E, a twin who's k steps from the passage is (E + 1 − k) / (E + 1) of the way along the slant from its own walk to the line. The passage moves with the star, and whatever falls outside the melody is left out until there's room. A twin is on the line from its star to the end of the passage's last step, so with no ease it crosses in the half step on each side. The passage never changes a drawn walk, and no edit to a walk or to the melody changes its settings. Older links and saved pieces open with a length of 0, a tempo of 100% and an ease of 0.
 
-A change to the timing begins the pass again, since carrying on would make twins skip or repeat notes. So does giving up a half-drawn walk, if it had changed the timing. Under a passage that fills the melody it can't, and the pass just waits while you draw. New notes and instruments are heard without starting over, within about two seconds, even in a hidden tab. So when a note is written or erased during a pass, twins who have passed that step take up the change on the next pass.
+The **swing** is 0 to 50%. A note on an off-beat, which is step 2, 4, 6 and so on, comes late by that percentage of its own step, at the tempo at which that twin takes the step. At a steady tempo, 33% is a shuffle and 50% is a dotted rhythm. A note is still held until the next one begins, and the last until the twin finishes. Swing changes no walk, no tempo and no beat's length, and at 0 it changes nothing. If the star is on an off-beat, the twins still meet on its note as it's heard, so their entrances move to allow for how late each one plays it. A twin who's being led sings evenly. The examples, older links and older saved pieces open with a swing of 0.
+
+A change to the timing, the swing included, begins the pass again, since carrying on would make twins skip or repeat notes. So does giving up a half-drawn walk, if it had changed the timing. Under a passage that fills the melody it can't, and the pass just waits while you draw. New notes and instruments are heard without starting over, within about two seconds, even in a hidden tab. So when a note is written or erased during a pass, twins who have passed that step take up the change on the next pass.
 
 A phone allows no sound until a finger has first been lifted. So the first tap's note sounds as you let go, and a twin who's led by the very first touch sings only then.
 
