@@ -5,16 +5,18 @@
 //     for each step: its degree, or `rest`
 //     for each twin: name, instrument, register, and then x and y for each spot
 //     the passage's length, tempo and ease, which version 1 doesn't have
+//     the swing, which versions 1 and 2 don't have
 import codec
 import ../rules/melody { Degree, Melody }
 import ../rules/passage { Ease, Length, Passage, Tempo }
 import ../rules/piece { Piece }
 import ../rules/room { Coordinate, Pace, Spot }
 import ../rules/scale { Scale }
+import ../rules/swing { Swing }
 import ../rules/twin { Instrument, Name, Register, Twin }
 import ../rules/walk { Walk, leg_count }
 
-const version = 2
+const version = 3
 const rest = 255
 const header_size = 6
 const twin_size = 3 + 2 * (leg_count + 1)
@@ -38,7 +40,7 @@ pub fn encode(piece: Piece) -> Text {
     for spot in twin.walk.spots { numbers.extend([spot.x, spot.y]) }
   }
 
-  numbers.extend([piece.passage.length, piece.passage.tempo, piece.passage.ease])
+  numbers.extend([piece.passage.length, piece.passage.tempo, piece.passage.ease, piece.swing])
 
   var bytes = List<u8>()
   for number in numbers { bytes.put_be16(u16(number)) }
@@ -54,7 +56,7 @@ pub fn decode(code: Str) -> Piece? {
   body = numbers[header_size..]
   twins_end = step_count + twin_count * twin_size
   if body.size < twins_end { return none }
-  passage = try decode_passage(written_as, body[twins_end..])
+  (passage, swing) = try decode_settings(written_as, body[twins_end..])
 
   var steps = List<Degree?>()
   for number in body[..step_count] {
@@ -65,13 +67,27 @@ pub fn decode(code: Str) -> Piece? {
   var twins = List<Twin>()
   for chunk in body[step_count..twins_end].chunks(twin_size) { twins.push(try decode_twin(chunk)) }
 
-  Piece.from_parts(tune, try Scale.all.get(scale), try Pace.of(pace), twins, passage: passage)
+  Piece.from_parts(
+    tune,
+    try Scale.all.get(scale),
+    try Pace.of(pace),
+    twins,
+    passage: passage,
+    swing: swing,
+  )
 }
 
-fn decode_passage(written_as: Int, numbers: [Int]) -> Passage? {
-  if written_as == 1 and numbers.is_empty() { return Passage {} }
-  if written_as != version { return none }
-  [length, tempo, ease] = numbers else return none
+fn decode_settings(written_as: Int, numbers: [Int]) -> (Passage, Swing)? {
+  match (written_as, numbers) {
+    (1, []) => (Passage {}, 0)
+    (2, [length, tempo, ease]) => (try decode_passage(length, tempo, ease), 0)
+    (3, [length, tempo, ease, swing]) =>
+      (try decode_passage(length, tempo, ease), try Swing.of(swing))
+    else => none
+  }
+}
+
+fn decode_passage(length: Int, tempo: Int, ease: Int) -> Passage? {
   Passage { length: try Length.of(length), tempo: try Tempo.of(tempo), ease: try Ease.of(ease) }
 }
 

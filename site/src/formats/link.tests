@@ -1,4 +1,5 @@
-import ../rules/fixtures { Sketch, trio }
+import ../rules/examples { Example }
+import ../rules/fixtures { Sketch, link_before_swing, trio }
 import ../rules/score { Score }
 import ../rules/tones
 
@@ -24,11 +25,11 @@ test "a link with a note that's off the top of the grid is refused" {
   expect decode(codec.base64_url(bytes)) is none
 }
 
-// The trio's link, with these numbers for its passage.
-fn with_settings(length: u16, tempo: u16, ease: u16) -> Text {
+// The trio's link, with these numbers for its passage and its swing.
+fn with_settings(length: u16, tempo: u16, ease: u16, swing: u16 = 0) -> Text {
   var bytes = bytes_of(trio())
-  bytes.truncate(bytes.size - 6)
-  for number in [length, tempo, ease] { bytes.put_be16(number) }
+  bytes.truncate(bytes.size - 8)
+  for number in [length, tempo, ease, swing] { bytes.put_be16(number) }
 
   codec.base64_url(bytes)
 }
@@ -43,6 +44,11 @@ test "a link may have any setting that's in range, and no other" {
   }
 
   expect decode(with_settings(49, 100, 0)) is none
+}
+
+test "a link may have a swing of up to 50, and no more" {
+  expect decode(with_settings(0, 100, 0, swing: 50))?.swing == 50
+  expect decode(with_settings(0, 100, 0, swing: each(51, 256, 65_535))) is none
 }
 
 test "a link with a wrong byte is refused, unless it's the very link of another piece" (byte: u8) {
@@ -75,6 +81,11 @@ const old_link = """
 
 test "an old link has no passage" {
   expect decode(old_link.replace("\n", ""))?.passage == Passage { length: 0, tempo: 100, ease: 0 }
+}
+
+test "old links have no swing, and one with a passage keeps it" {
+  expect decode(old_link.replace("\n", ""))?.swing == 0
+  expect decode(link_before_swing) == Example.arm_in_arm.piece()
 }
 
 test "an old link sounds as it did, to the microsecond" {

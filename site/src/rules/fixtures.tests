@@ -5,6 +5,7 @@ import ./passage { Ease, Length, Passage, Tempo }
 import ./piece { Piece }
 import ./room { Pace, Spot }
 import ./routes { Route }
+import ./swing { Swing }
 import ./twin { Name, Twin }
 import ./walk { Walk }
 
@@ -33,6 +34,11 @@ pub fn crossing(length: Length, tempo: Tempo, ease: Ease) -> Piece {
   piece
 }
 
+pub fn swung(take piece: Piece, swing: Swing) -> Piece {
+  piece.swing = swing
+  piece
+}
+
 // The three voices are in three octaves, and have notes 25 to 30 together from 7.94 s, at 66 bpm.
 pub fn crossing_with_eve() -> Piece {
   var piece = crossing(8, 50, 3)
@@ -51,12 +57,14 @@ pub data Sketch {
   pace: Pace,
   scribbles: List<Scribble>,
   passage: Passage,
+  swing: Swing,
 }
 
 pub fn Sketch.piece(self) -> Piece {
   var piece = trio()
   piece.pace = @pace
   piece.passage = @passage
+  piece.swing = @swing
   for step, note in @notes[..min(@notes.size, melody.most_steps)] {
     if step == piece.melody.steps.size { piece.melody.add_bar() }
     if note is some(degree) { piece.melody.write(step, degree) } else { piece.melody.erase(step) }
@@ -73,3 +81,21 @@ pub fn Sketch.piece(self) -> Piece {
 
   piece
 }
+
+// The page wrote this link to "Arm in arm" when it had passages, but no swing.
+pub const link_before_swing = """
+  AAIAAQB4ABAAMAAEAAMA_wAFAP8ABwD_AAUAAwAEAP8ABgD_AAgA_wAHAAkACgD_AAkACgAIAP8ABwD_AAgA_wAHAAgA
+  BgD_AAUA_wAGAP8ACAD_AAYA_wAEAAUABAD_AAYABQADAP8A_wD_AAAAAQACABQA3AAhAMIALgCnADwAjQBJAHIAXABb
+  AHQASgCPAD0AqgAzAMcAKwDkACQBAQAgAR8AHAE8ABkBWgAXAXgAFQGVABUBswAUAdEAFAHuABQCDAAUAioAFgJHABgC
+  ZQAaAoIAHwKeACkCkgA_AncATAJbAFYCPwBeAiIAZQIFAGoB5wBuAcoAcAGsAHEBjgBwAXEAbgFTAGwBNgBnARgAYwD7
+  AFwA3gBWAMEAUAClAEkAiABCAGsAPABOADUAMQAvABQAKAABAAQAAAPUAvgDxAMGA7MDFQOjAyMDkgMxA4EDQANwA00D
+  XANXA0gDYAM0A2cDHgNsAwkDbwLzA3IC3QN0AscDdQKxA3QCmwNzAoUDcgJvA3ACWQNuAkMDbQIuA2wCGANsAgIDbQHt
+  A3IB4gODAe4DlQH_A6MCEgOvAiUDugI5A8ICTgPKAmMDzwJ4A9MCjgPWAqQD1wK6A9kC0APYAuYD1wL8A9UDEgPTAycD
+  0QM9A84DUwPMA2kDygN_A8cDlAPFA6oDwgPAA8AAAgACAAEC-ANIAr4DSAKDA0gCSQNIAg4DSAHUA0gBmQNGAWADPAEp
+  AykA-AMJANAC3gC2AqoApwJxAKACNwChAf0ApwHDALYBigDQAVYA9wErASgBCwFfAPkBmQDxAdQA8QIOAPYCRgEEAnsB
+  HgKlAUYCwgF5As4BsgLPAewCyAImArYCXQKTAowCYgKrAioCugHwArwBtQK1AX4CowFSAn4BOgJJATYCDwFAAdUBXwGk
+  AZIBigHMAYcCBQGTAiUBwAIYAfgCCAIwAAMAAwABADwC-AA8AvgAPAL4ADwC-AA8AvgAPAL4ADwC-AA8AvgAPAL4ADwC
+  -AA8AvgAPAL4ADwC-AA8AvgAPAL4ADwC-AA8AvgAPAL4ADwC-AA8AvgAPAL4ADwC-AA8AvgAPAL4ADwC-AA8AvgAPAL4
+  ADwC-AA8AvgAPAL4ADwC-AA8AvgAPAL4ADwC-AA8AvgAPAL4ADwC-AA8AvgAPAL4ADwC-AA8AvgAPAL4ADwC-AA8AvgA
+  PAL4ADwC-AA8AvgAPAL4ADwC-AAQAFoAAw
+  """.replace("\n", "")

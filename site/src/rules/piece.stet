@@ -4,6 +4,7 @@ import ./melody { Melody }
 import ./passage { Passage }
 import ./room { Micros, Pace }
 import ./scale { Scale }
+import ./swing { Swing }
 import ./twin { Instrument, Name, Register, Twin }
 import ./walk { Walk }
 
@@ -15,6 +16,7 @@ pub type Piece {
   pub pace: Pace,
   pub readonly twins: List<Twin>,
   pub passage: Passage = Passage {},
+  pub swing: Swing = 0,
 }
   claim @twins.size >= fewest_twins
   // allow(slow-guard): There are six names, so a longer list fails by its seventh twin.
@@ -31,13 +33,14 @@ pub fn Piece.from_parts(
   pace: Pace,
   twins: List<Twin>,
   passage: Passage = Passage {},
+  swing: Swing = 0,
 ) -> Piece? {
   if twins.size < fewest_twins { return none }
   for i, later in twins {
     if twins[..i].any(earlier => earlier.name == later.name) { return none }
   }
 
-  Piece { melody, scale, pace, twins, passage }
+  Piece { melody, scale, pace, twins, passage, swing }
 }
 
 // How long each step takes for the twin at this index.
@@ -57,6 +60,7 @@ pub fn Piece.redraw(edit self, index: Int, walk: Walk) {
 // One twin has a new walk, and nothing else has changed, least of all another twin's tempo curve.
 pub spec fn is_redrawn(was: Piece, now: Piece, index: Int, walk: Walk) -> Bool {
   (now.melody, now.scale, now.pace, now.passage) == (was.melody, was.scale, was.pace, was.passage)
+    and now.swing == was.swing
     and now.twins.size == was.twins.size
     and every i, twin in was.twins {
       if i == index {

@@ -26,6 +26,11 @@ test "a piece that was saved before there were passages has none" {
   expect json.try_decode<Piece>(saved)?.passage == Passage { length: 0, tempo: 100, ease: 0 }
 }
 
+test "a piece that was saved before there was swing has none" {
+  saved = json.encode(trio()).replace(`,"swing":0`, "")
+  expect not saved.contains("swing") and json.try_decode<Piece>(saved)?.swing == 0
+}
+
 test "a saved piece that breaks a rule is refused" {
   (good, bad) = each(
     (`"bob"`, `"ada"`),
@@ -34,6 +39,8 @@ test "a saved piece that breaks a rule is refused" {
     (`"length":0`, `"length":49`),
     (`"tempo":100`, `"tempo":39`),
     (`"ease":0`, `"ease":9`),
+    (`"swing":0`, `"swing":51`),
+    (`"swing":0`, `"swing":-1`),
   )
   expect json.try_decode<Piece>(json.encode(trio()).replace(good, bad)) is none
 }

@@ -3,11 +3,13 @@
 import ./melody { Degree, Melody }
 import ./piece { Piece }
 import ./room { Micros, longest_step }
+import ./swing { Swing, lateness }
 
 const longest_part = melody.most_steps * longest_step
 
-// One step of the melody, as one twin takes it.
-pub data Step { index: Int, note: Degree?, start: Micros, length: Micros }
+// One step of the melody, as one twin takes it. Its feet keep to `start` and `length`, and a note
+// there is heard at `onset`, which is later if it's swung.
+pub data Step { index: Int, note: Degree?, start: Micros, length: Micros, onset: Micros }
 
 pub fn Step.end(self) -> Micros { @start + @length }
 
@@ -18,6 +20,8 @@ pub type Part { pub readonly steps: List<Step> }
   claim every step in @steps { 0 < step.length <= longest_step }
   // Nobody would have had to enter before the pass begins.
   claim every step in @steps { 0 <= step.start <= 2 * longest_part }
+  // A note is heard in the first half of its own step.
+  claim every step in @steps { step.start <= step.onset <= step.start + step.length / 2 }
   // Each step begins just as the one before it ends.
   claim every i in 1..@steps.size {
     @steps[i].start == @steps[i - 1].start + @steps[i - 1].length
@@ -36,15 +40,17 @@ pub fn Score.new(piece: Piece) -> Score {
   claim result.parts.size == piece.twins.size
 
   // The marked note begins at the same instant in all voices.
-  claim every part in result.parts { part.steps[piece.melody.mark].start == result.meeting }
+  claim every part in result.parts { part.steps[piece.melody.mark].onset == result.meeting }
 
-  // So does every step of the passage, whatever the walks, and they part as its last one ends.
+  // So does every note of the passage, whatever the walks, and they part as its last one ends.
   spec mark = piece.melody.mark
   spec end = min(mark + piece.passage.length, piece.melody.steps.size)
   spec step_time = piece.passage.step_time(piece.pace)
+  spec opening = result.meeting - lateness(piece.swing, mark, step_time)
   claim every part in result.parts {
     every i in mark..end {
-      part.steps[i].start == result.meeting + (i - mark) * step_time
+      part.steps[i].start == opening + (i - mark) * step_time
+        and part.steps[i].onset == part.steps[i].start + lateness(piece.swing, i, step_time)
     }
   }
 
@@ -68,11 +74,15 @@ pub fn Score.new(piece: Piece) -> Score {
   claim any part in result.parts { part.entrance() == 0 }
 
   curves = List.filled_by(piece.twins.size, i => piece.tempo_curve(i))
-  approaches = curves.map(curve => time_to_reach(piece.melody.mark, curve))
+  approaches = curves.map(curve => time_to_play(piece.melody.mark, curve, piece.swing))
   meeting = approaches.max() else panic("a piece has twins")
-  parts = List.filled_by(curves.size, i => Part(piece.melody, curves[i], meeting - approaches[i]))
-  together = piece.passage.steps_within(piece.melody) * piece.passage.step_time(piece.pace)
-  Score { parts, meeting, parting: if together > 0 { meeting + together } else { none } }
+  parts = List.filled_by(
+    curves.size,
+    i => Part(piece.melody, curves[i], piece.swing, meeting - approaches[i]),
+  )
+  together = piece.passage.steps_within(piece.melody)
+  if together == 0 { return Score { parts, meeting, parting: none } }
+  Score { parts, meeting, parting: parts[0].steps[piece.melody.mark + together - 1].end() }
 }
 
 // How long after its entrance a twin begins this step.
@@ -87,13 +97,21 @@ fn time_to_reach(step: Int, curve: [Micros]) -> Micros {
   time
 }
 
+// How long after its entrance a twin plays this step's note.
+fn time_to_play(step: Int, curve: [Micros], swing: Swing) -> Micros {
+  proved require 0 <= step < curve.size <= melody.most_steps
+  proved require every length in curve { 0 < length <= longest_step }
+
+  time_to_reach(step, curve) + lateness(swing, step, curve[step])
+}
+
 spec fn follows(part: Part, melody: Melody, curve: [Micros]) -> Bool {
   part.steps.size == melody.steps.size and every i, step in part.steps {
     step.index == i and step.note == melody.steps[i] and step.length == curve[i]
   }
 }
 
-fn Part.new(melody: Melody, curve: [Micros], entrance: Micros) -> Part {
+fn Part.new(melody: Melody, curve: [Micros], swing: Swing, entrance: Micros) -> Part {
   proved require curve.size == melody.steps.size
   proved require every length in curve { 0 < length <= longest_step }
   proved require 0 <= entrance <= longest_part
@@ -106,6 +124,7 @@ fn Part.new(melody: Melody, curve: [Micros], entrance: Micros) -> Part {
       note: melody.steps[index],
       start: entrance + time_to_reach(index, curve),
       length: curve[index],
+      onset: entrance + time_to_play(index, curve, swing),
     }),
   }
 }

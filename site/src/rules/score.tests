@@ -36,6 +36,7 @@ test "stepping back from the meeting, one step at a time, finds each entrance" (
   for i, part in score.parts {
     curve = piece.tempo_curve(i)
     var time = score.meeting
+    if piece.melody.mark % 2 == 1 { time -= curve[piece.melody.mark] * piece.swing / 100 }
     for step in reverse 0..piece.melody.mark { time -= curve[step] }
     expect part.entrance() == time
   }

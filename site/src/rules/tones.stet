@@ -3,6 +3,7 @@ import ./melody { Degree }
 import ./piece { Piece }
 import ./room { Micros }
 import ./score { Part, Score, Step }
+import ./swing { lateness }
 import ./twin { Instrument, Name, Twin }
 
 pub data Tone {
@@ -38,8 +39,8 @@ spec fn sounds(tone: Tone, step: Step, piece: Piece, twin: Twin) -> Bool {
   step.note is some(degree)
     and tone.pitch == piece.scale.pitch(degree) + twin.register.semitones
     and (tone.twin, tone.instrument) == (twin.name, twin.instrument)
-    and tone.start == step.start
-    and tone.length >= step.length
+    and tone.start == step.onset
+    and tone.start + tone.length >= step.end()
     and tone.is_marked == (step.index == piece.melody.mark)
 }
 
@@ -51,8 +52,8 @@ fn sung(piece: Piece, index: Int, part: Part, step: Step) -> Tone {
     twin: twin.name,
     instrument: twin.instrument,
     pitch: piece.scale.pitch(degree) + twin.register.semitones,
-    start: step.start,
-    length: held_until(part, step) - step.start,
+    start: step.onset,
+    length: held_until(part, step) - step.onset,
     is_marked: step.index == piece.melody.mark,
     side: 2.0 * F64(spot.x) / F64(room.floor_width) - 1.0,
   }
@@ -77,11 +78,11 @@ pub fn of_all_twins(piece: Piece, score: Score, stretch: Stretch) -> List<Tone> 
 
 // A note is held through the rests that follow it.
 fn held_until(part: Part, step: Step) -> Micros {
-  part.steps[step.index + 1..].first_where(later => later.note is not none)?.start else part.exit()
+  part.steps[step.index + 1..].first_where(later => later.note is not none)?.onset else part.exit()
 }
 
 fn notes_between(steps: [Step], from: Micros, until: Micros) -> List<Step> {
-  steps.filter(step => step.note is not none and from <= step.start < until)
+  steps.filter(step => step.note is not none and from <= step.onset < until)
 }
 
 // In a whole pass, a twin plays each note of the melody once, in order, and meets the others.
@@ -104,8 +105,8 @@ pub proof fn a_twin_plays_the_melody(piece: Piece, score: Score, index: Int) {
   spec steps = score.parts[index].steps
   a_pass_has_every_note(piece, index)
   without_rests(steps, piece.melody.steps)
-  prove steps[piece.melody.mark].start == score.meeting
-  prove every i, step in steps { (step.start == score.meeting) == (i == piece.melody.mark) }
+  prove steps[piece.melody.mark].onset == score.meeting
+  prove every i, step in steps { (step.onset == score.meeting) == (i == piece.melody.mark) }
 }
 
 // Each note of the passage begins at an instant that doesn't depend on which twin plays it.
@@ -115,28 +116,32 @@ pub proof fn the_passage_is_played_together(piece: Piece, score: Score, index: I
   require piece.melody.note_at(step) is not none
 
   spec played = of_twin(piece, score, index, whole_pass(score))
+  spec step_time = piece.passage.step_time(piece.pace)
   claim played[piece.melody.note_number(step) - 1].start
-    == score.meeting + (step - piece.melody.mark) * piece.passage.step_time(piece.pace)
+    == score.meeting
+      + (step - piece.melody.mark) * step_time
+      + lateness(piece.swing, step, step_time)
+      - lateness(piece.swing, piece.melody.mark, step_time)
 
   spec steps = score.parts[index].steps
   a_pass_has_every_note(piece, index)
   without_rests(steps, piece.melody.steps)
-  prove played[piece.melody.note_number(step) - 1].start == steps[step].start
+  prove played[piece.melody.note_number(step) - 1].start == steps[step].onset
 }
 
 // Leaving out a part's rests leaves the melody's notes, in order.
 proof fn without_rests(steps: [Step], written: [Degree?]) {
   require steps.size == written.size and every i, step in steps { step.note == written[i] }
-  require every i in 1..steps.size { steps[i - 1].start < steps[i].start }
+  require every i in 1..steps.size { steps[i - 1].onset < steps[i].onset }
 
   spec notes = steps.filter(step => step.note is not none)
   spec degrees = written.filter_map(note => note)
   claim notes.size == degrees.size and notes.size == written.count(note => note is not none)
   claim every i, step in notes { step.note == degrees[i] }
-  claim every i in 1..notes.size { notes[i - 1].start < notes[i].start }
-  claim every step in notes { step.start <= steps[steps.size - 1].start }
+  claim every i in 1..notes.size { notes[i - 1].onset < notes[i].onset }
+  claim every step in notes { step.onset <= steps[steps.size - 1].onset }
   claim every later, step in steps {
-    every i in 0..later { steps[i].start < step.start }
+    every i in 0..later { steps[i].onset < step.onset }
   }
 
   claim every i, step in steps {
@@ -182,10 +187,10 @@ pub proof fn stretches_join_up(part: Part, from: Micros, cut: Micros, until: Mic
 
 proof fn sorted_steps_join_up(steps: [Step], from: Micros, cut: Micros, until: Micros) {
   require from <= cut <= until
-  require every i in 1..steps.size { steps[i - 1].start <= steps[i].start }
+  require every i in 1..steps.size { steps[i - 1].onset <= steps[i].onset }
   claim notes_between(steps, from, cut) + notes_between(steps, cut, until)
     == notes_between(steps, from, until)
-  claim if steps.size > 0 and steps[0].start >= cut { notes_between(steps, from, cut).is_empty() }
+  claim if steps.size > 0 and steps[0].onset >= cut { notes_between(steps, from, cut).is_empty() }
 
   if steps.size > 0 { sorted_steps_join_up(steps[1..], from, cut, until) }
 }
