@@ -1,7 +1,7 @@
 // The passage's three settings, and how long they keep the twins together.
-import icons { Icon }
 import ../rules/melody { most_steps }
 import ../rules/passage { Passage, longest_ease, quickest_tempo, slowest_tempo }
+import ../slider { Slider }
 import ../studio
 import ../rules/room
 
@@ -35,7 +35,20 @@ fn Setting.describe(self, value: Int) -> Text {
 pub view PassageSettings() {
   <section class="panel passage" aria-labelledby="passage-title">
     <h2 id="passage-title">"The passage"</h2>
-    for setting in Setting.all { <Slider setting={setting}/> }
+    for setting in Setting.all {
+      <Slider
+        class={setting.name}
+        input_id="passage-{setting.name}"
+        label={setting.label}
+        current={setting.value_in(studio.piece.passage)}
+        least={setting.least}
+        most={setting.most}
+        less={setting.less}
+        more={setting.more}
+        describe={number => setting.describe(number)}
+        on.set={setting.set(value)}
+      />
+    }
     <p id="parting">
       if studio.score.parting is some(time) {
         "They stay together until " <b>{room.in_seconds(time)}</b> "."
@@ -44,49 +57,4 @@ pub view PassageSettings() {
       }
     </p>
   </section>
-}
-
-// As with the pace, the piece only changes when the slider is let go. A slider may have fewer
-// pixels than values, so the buttons are there to set it exactly.
-view Slider(setting: Setting) {
-  var held_at: Int? = none
-  live current = setting.value_in(studio.piece.passage)
-  live shown = @held_at else @current
-
-  task follow_piece {
-    restart on @current
-
-    @held_at = none
-  }
-
-  <div class="setting {setting.name}">
-    <label for="passage-{setting.name}">{setting.label}</label>
-    <button
-      class="ghost small icon"
-      aria-label={setting.less}
-      disabled={@current == setting.least}
-      on.click={setting.set(@current - 1)}
-    >
-      <Icon name={icons.minus}/>
-    </button>
-    <input
-      id="passage-{setting.name}"
-      type="range"
-      min={setting.least}
-      max={setting.most}
-      value={@shown}
-      aria-valuetext={setting.describe(@shown)}
-      on.input={@held_at = value}
-      on.change={setting.set(value)}
-    />
-    <button
-      class="ghost small icon"
-      aria-label={setting.more}
-      disabled={@current == setting.most}
-      on.click={setting.set(@current + 1)}
-    >
-      <Icon name={icons.plus}/>
-    </button>
-    <output>{setting.describe(@shown)}</output>
-  </div>
 }
