@@ -5,6 +5,7 @@ import ../helpers {
   FakeSpeaker, Reel, Tape, entrances, listen, open_piece, open_trio, pitches, saved_piece,
 }
 import ../rules/examples { Example }
+import ../rules/fixtures { swung, trio }
 import ../rules/melody { Degree }
 import ../rules/piece { Piece }
 import ../sound/speaker { Speaker }
@@ -188,6 +189,17 @@ test "each twin's ring is on the note that it's playing" {
   // Two seconds in, Ada hasn't entered, Bob is holding the second note and Eve is on the third.
   expect tab.bounding_boxes(css(".place")) == tab.bounding_boxes(css(".note"))[1..3]
   expect tab.bounding_box(css(".place.twin-eve")) == tab.bounding_boxes(css(".note"))[2]
+}
+
+// Eve's second step begins at 0.625 s, and its note at 0.9375.
+test "a ring stays on its note until a swung one is heard, and the columns stay even" {
+  tab = open_piece(swung(trio(), 50))
+  (grid, written) = (tab.bounding_box(css("#grid")), tab.bounding_boxes(css(".note")))
+  expect (written[1].x - written[0].x).is_near(grid.width / 8.0, 0.1)
+  for _ in 0..3 { tab.press_in(css("#tangle"), "right") }
+  expect tab.bounding_boxes(css(".place")) == [written[0]]
+  tab.press_in(css("#tangle"), "right")
+  expect tab.bounding_boxes(css(".place")) == [written[1]]
 }
 
 fn expect_in_sight(tab: BrowserTab, selector: Str) {

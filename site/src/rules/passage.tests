@@ -73,7 +73,7 @@ test "a twin is on the line from its star to the passage's end, and on its own w
   piece = sketch.piece()
   (passage, tune, walk) = (piece.passage, piece.melody, piece.twins[0].walk)
   for step in 0..=tune.steps.size {
-    footprint = passage.footprint(walk, tune, step)
+    footprint = passage.footprint(walk, tune, 0, step)
     gap = max(tune.mark - step, step - tune.mark - passage.length)
     if passage.length == 0 or gap > passage.ease {
       expect footprint == walk.spot_at(F64(step) / F64(tune.steps.size))

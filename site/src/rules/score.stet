@@ -140,7 +140,7 @@ pub fn Part.steps_begun(self, time: Micros) -> [Step] {
 // The step whose note is being held, if the twin has entered and hasn't yet finished.
 pub fn Part.note_sounding(self, time: Micros) -> Step? {
   if time >= @exit() { return none }
-  @steps_begun(time).last_where(step => step.note is not none)
+  @steps_begun(time).last_where(step => step.note is not none and step.onset <= time)
 }
 
 // When the last twin finishes.

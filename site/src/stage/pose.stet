@@ -20,7 +20,7 @@ pub fn at(part: Part, time: Micros) -> Pose {
     presence: :walking,
     progress: steps_taken / F64(part.steps.size),
     stride: (steps_taken * pi).sin(),
-    song: last_note.map(note => afterglow(time - note.start, mouth_open_for)) else 0.0,
+    song: last_note.map(note => afterglow(time - note.onset, mouth_open_for)) else 0.0,
   }
 }
 

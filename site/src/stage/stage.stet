@@ -43,6 +43,7 @@ pub view Stage() {
           twin={twin}
           melody={studio.piece.melody}
           passage={studio.piece.passage}
+          swing={studio.piece.swing}
           is_chosen={twin.name == @chosen}
         />
       }

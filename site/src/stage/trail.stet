@@ -1,6 +1,7 @@
 import ../rules/melody { Melody }
 import ../rules/passage { Passage }
 import ../rules/room { Spot, floor_width }
+import ../rules/swing { Swing }
 import ../rules/twin { Twin }
 import ../rules/walk { Walk, leg_count }
 import ../svg
@@ -26,7 +27,7 @@ pub view PassageLine(passage: Passage) {
 
 // A walk as it was drawn, and any detour from it to the passage's line. There's a footprint where
 // each note is played, and a star at the marked one.
-pub view Trail(twin: Twin, melody: Melody, passage: Passage, is_chosen: Bool) {
+pub view Trail(twin: Twin, melody: Melody, passage: Passage, swing: Swing, is_chosen: Bool) {
   <g class="trail twin-{twin.name.name}" class.chosen={is_chosen}>
     <polyline points={svg.points(twin.walk.spots.map(project))}/>
     <Arrowhead walk={twin.walk}/>
@@ -38,14 +39,14 @@ pub view Trail(twin: Twin, melody: Melody, passage: Passage, is_chosen: Bool) {
         <ellipse
           rx="4.5"
           ry="3"
-          transform={standing_at(passage.footprint(twin.walk, melody, step))}
+          transform={standing_at(passage.footprint(twin.walk, melody, swing, step))}
         />
       }
     }
     <polygon
       class="star"
       points={svg.star}
-      transform="{standing_at(passage.footprint(twin.walk, melody, melody.mark))} scale(1.5)"
+      transform="{standing_at(passage.footprint(twin.walk, melody, swing, melody.mark))} scale(1.5)"
     />
   </g>
 }

@@ -69,9 +69,10 @@ pub view Walkers() {
 // A ring spreads from each footprint as its note is played.
 view Ripples(twin: Twin, part: Part) {
   for step in part.steps key step.index {
-    glow = afterglow(player.position - step.start, ripple_lasts)
+    glow = afterglow(player.position - step.onset, ripple_lasts)
     if step.note is none or glow == 0.0 { continue }
-    footprint = studio.piece.passage.footprint(twin.walk, studio.piece.melody, step.index)
+    footprint =
+      studio.piece.passage.footprint(twin.walk, studio.piece.melody, studio.piece.swing, step.index)
     radius = 62.0 - 48.0 * glow * glow
     <ellipse
       class="ripple twin-{twin.name.name}"

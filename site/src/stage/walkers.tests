@@ -1,6 +1,6 @@
 import test_tabs { BrowserTab, css, open_tab }
 import ../helpers { FakeSpeaker, Reel, Tape, listen, open_piece, open_trio, saved_piece }
-import ../rules/fixtures { crossing, trio }
+import ../rules/fixtures { crossing, swung, trio }
 import ../rules/piece { Piece }
 import ../sound/speaker { Speaker }
 import ../rules/passage
@@ -37,6 +37,34 @@ test "a walking twin is on its star at the meeting" {
   expect tab.texts(css("#meeting")) == ["They meet on note 5 at 3.75 s."]
   expect tab.attribute(css(".walker.twin-ada"), "transform") == place
   expect tab.attribute(css(".trail.twin-ada .star"), "transform") == "{place} scale(1.5)"
+}
+
+// With the star on the second step, Eve's swung note is at 0.625 * 1.2 s. Ada has then gone 1.2
+// eighths of the way from 0, 400 to 600, 1000, which is to 90, 490.
+test "a twin is on its star and its ripple as it plays a swung note" {
+  var piece = swung(trio(), 20)
+  piece.melody.move_mark(1)
+  tab = open_piece(piece)
+  tab.click("Slow down")
+  for _ in 0..2 { tab.press_in(css("#tangle"), "right") }
+  expect tab.count(css(".spotlight")) == 0
+  tab.press_in(css("#tangle"), "right")
+  expect tab.count(css(".spotlight")) == 3
+
+  place = "{standing_at(Spot { x: 90, y: 490 })}"
+  expect place_of(tab, ".walker.twin-ada") == place
+  expect place_of(tab, ".trail.twin-ada .star") == "{place} scale(1.5)"
+  expect place_of(tab, ".trail.twin-ada ellipse:nth-of-type(2)") == place
+  expect place_of(tab, `.ripple.twin-ada[opacity="1"]`) == place
+}
+
+// Eve's second step begins at 0.625 s, and its note at 0.9375. Her first ripple is gone by 0.7.
+test "a ripple waits for a swung note" {
+  tab = open_piece(swung(trio(), 50))
+  for _ in 0..3 { tab.press_in(css("#tangle"), "right") }
+  expect tab.count(css(".ripple")) == 0
+  tab.press_in(css("#tangle"), "right")
+  expect tab.count(css(".ripple.twin-eve")) == 1
 }
 
 fn click_at(tab: BrowserTab, x: F64, y: F64) {

@@ -40,8 +40,8 @@ pub fn Chart.new(score: Score, width: F64) -> Chart {
   Chart { width, length: score.length(), twin_count: score.parts.size, average_times, range }
 }
 
-// When each step begins, and then when the last one ends.
-fn times_of(part: Part) -> List<Micros> { part.steps.map(step => step.start) + [part.exit()] }
+// When each step's note is heard, or would be if it's a rest, and then when the last step ends.
+fn times_of(part: Part) -> List<Micros> { part.steps.map(step => step.onset) + [part.exit()] }
 
 pub fn Chart.right(self) -> F64 { @width - right_margin }
 

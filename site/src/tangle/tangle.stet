@@ -112,7 +112,7 @@ view Thread(name: Name, part: Part, lane_y: F64) {
     for step in part.steps key step.index {
       if step.note is none { continue }
       start = @points[step.index]
-      <g class="beat" class.played={step.start < player.position}>
+      <g class="beat" class.played={step.onset < player.position}>
         <circle cx={start.x} cy={start.y} r="2.1"/>
         <path d="M{start.x} {lane_y - 4.0}v8"/>
       </g>

@@ -1,5 +1,8 @@
 import test_tabs { BrowserTab, css }
-import ../helpers { FakeSpeaker, Reel, Tape, entrances, listen, open_trio, pitches, tempos }
+import ../helpers {
+  FakeSpeaker, Reel, Tape, entrances, listen, open_piece, open_trio, pitches, tempos,
+}
+import ../rules/fixtures { swung, trio }
 import ../sound/speaker { Speaker }
 
 with test_tabs, Tape = Reel {}, Speaker = FakeSpeaker {}
@@ -78,4 +81,37 @@ test "the passage is shaded from the meeting until the twins part" {
   tab.type("Tempo", "50")
   tab.type("Length", "2")
   expect tab.attribute(css("#tangle .together"), "d") == "M329.5 10H445.3V206H329.5Z"
+}
+
+// Where a twin's notes are along the time axis, both on its thread and in its lane.
+fn ticks(tab: BrowserTab, name: Str) -> List<Text> {
+  List.filled_by(tab.count(css(".twin-{name} .beat")), i => {
+    beat = ".twin-{name} .beat:nth-of-type({i + 1})"
+    x = tab.attribute(css("{beat} circle"), "cx") else panic("a note has a dot")
+    expect tab.attribute(css("{beat} path"), "d")?.starts_with("M{x} ") == true
+    x
+  })
+}
+
+// A second is 110 wide, and the second and third notes are late by 0.04, 0.1 and 0.25 seconds.
+test "a swung note is drawn where it's heard, and is filled in only then" {
+  tab = open_piece(swung(trio(), 40))
+  expect ticks(tab, "ada") == ["271", "286.4", "308.4", "315", "337"]
+  expect ticks(tab, "bob") == ["205", "243.5", "298.5", "315", "370"]
+  expect ticks(tab, "eve") == ["40", "136.3", "273.8", "315", "452.5"]
+  for _ in 0..3 { tab.press_in(css("#tangle"), "right") }
+  expect tab.count(css(".played")) == 1
+  tab.press_in(css("#tangle"), "right")
+  expect tab.count(css(".played")) == 2
+}
+
+// They meet at 3.4 times 0.625 seconds, and Eve still ends the pass at 5.
+test "the threads cross at a star that's on an off-beat" {
+  tab = open_piece(swung(trio(), 40))
+  tab.click("Meet on note 3")
+  expect tab.attribute(css(".knot"), "transform") == "translate(273.8 86.5) scale(0.9)"
+  for name in ["ada", "bob", "eve"] {
+    points = tab.attribute(css(".thread.twin-{name} polyline"), "points") else ""
+    expect points.contains(" 273.8,86.5 ") and ticks(tab, name)[2] == "273.8"
+  }
 }
