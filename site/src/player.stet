@@ -93,7 +93,8 @@ pub fn lift_finger() {
 
 pub fn cancel_audition() { audition.stop() }
 
-live timetable = studio.score.parts.map(part => part.steps.map(step => (step.start, step.length)))
+live timetable =
+  studio.score.parts.map(part => part.steps.map(step => (step.start, step.length, step.onset)))
 
 // Going on from the same moment under a new timetable would make twins skip or repeat notes.
 task rewind_when_retimed {

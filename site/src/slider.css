@@ -1,5 +1,5 @@
 /* No width depends on a value, so a button stays under the finger that's pressing it. */
-.setting { display: flex; align-items: center }
+.slider { display: flex; align-items: center }
 label { width: var(--label-width, auto) }
 input { flex: 1; width: 0; min-width: 0 }
 button { touch-action: manipulation }

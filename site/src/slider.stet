@@ -23,7 +23,7 @@ pub view Slider(
     @held_at = none
   }
 
-  <div class="setting" ...>
+  <div class="slider" ...>
     <label for={input_id}>{label}</label>
     <button
       class="ghost small icon"

@@ -37,7 +37,7 @@ pub view PassageSettings() {
     <h2 id="passage-title">"The passage"</h2>
     for setting in Setting.all {
       <Slider
-        class={setting.name}
+        class="setting {setting.name}"
         input_id="passage-{setting.name}"
         label={setting.label}
         current={setting.value_in(studio.piece.passage)}

@@ -13,8 +13,16 @@ text { fill: var(--twin, var(--muted-foreground)); font-size: 11px }
 .beat { fill: var(--panel); stroke: var(--twin); stroke-width: 1.2 }
 .beat.played { fill: var(--twin); stroke-width: 2 }
 
-footer { min-height: 28px }
-footer p { margin: 0 }
-footer b { color: var(--gold) }
+/* Six twins leave room for only one row here, so the sentence takes two small lines if it has to. */
+footer { --gap: 4px 12px; min-height: 28px }
+footer p { flex: 1 1 9em; margin: 0; font-size: 13px; line-height: 14px }
+footer b { color: var(--gold); white-space: nowrap }
+.swing { --output-width: 2.4em; flex: 1 1 170px; max-width: 240px }
+.pace { --gap: 2px }
 .pace input { width: 9em }
 .pace output { min-width: 4.2em; font-variant-numeric: tabular-nums; text-align: right }
+
+@media (max-width: 760px) {
+  footer p, .swing, .pace { flex-basis: 100%; max-width: none }
+  .pace input { flex: 1 }
+}

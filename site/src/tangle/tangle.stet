@@ -3,7 +3,9 @@ import ../player
 import ../pointer
 import ../rules/room { Pace, in_seconds, second }
 import ../rules/score { Part }
+import ../rules/swing { most_swing }
 import ../rules/twin { Name }
+import ../slider { Slider }
 import ../studio
 import ../svg
 import ./chart { Chart }
@@ -39,6 +41,18 @@ pub view Tangle() {
         " at "
         <b>{in_seconds(studio.score.meeting)}</b> "."
       </p>
+      <Slider
+        class="swing"
+        input_id="swing"
+        label="Swing"
+        current={studio.piece.swing}
+        least={0}
+        most={most_swing}
+        less="Less swing"
+        more="More swing"
+        describe={percent => "{percent}%"}
+        on.set={studio.change(piece => piece.swing = value)}
+      />
       <PaceSlider/>
     </footer>
   </section>
