@@ -1,9 +1,9 @@
 import test_tabs { css, open_tab, wait }
 import ./helpers {
-  FakeSpeaker, Reel, Sounding, Tape, heard_from, listen, open_piece, open_trio, pitches,
+  FakeSpeaker, Reel, Sounding, Tape, heard_from, listen, open_piece, open_trio, pitches, tempos,
 }
 import ./rules/examples { Example }
-import ./rules/fixtures { crossing, crossing_with_eve, trio }
+import ./rules/fixtures { crossing, crossing_with_eve, swung, trio }
 import ./rules/passage { Passage }
 import ./rules/room { second }
 import ./rules/twin { Name }
@@ -315,4 +315,42 @@ test "case 7: in a passage that fills the melody, each twin plays all 45 notes o
   expect written.size == 45 and pitches(:ada) == written.map(pitch => pitch + 12)
   expect pitches(:bob) == written.map(pitch => pitch - 12)
   expect milliseconds(:ada) == milliseconds(:bob)
+}
+
+// The pauses come every quarter of a second, so some fall between a step and its swung note.
+test "pausing a swung pass loses and doubles nothing" {
+  set_time_limit(120s)
+  tab = open_piece(swung(trio(), 50))
+  for _ in 0..18 {
+    tab.click("Play")
+    listen(300ms)
+    tab.click("Pause")
+    listen(100ms)
+  }
+
+  expect_each_twin_played(tune)
+}
+
+// The star is three and a half steps in, which takes Ada 0.35 s, Bob 0.875 and Eve 2.1875.
+test "a marked note on an off-beat is heard together" {
+  tab = open_piece(swung(trio(), 50))
+  tab.click("Meet on note 3")
+  tab.click("Hear them meet")
+  listen(5s)
+  expect milliseconds(:ada) == [1837, 1987, 2187, 2237, 2437]
+  expect milliseconds(:bob) == [1312, 1687, 2187, 2312, 2812]
+  expect milliseconds(:eve) == [0, 937, 2187, 2500, 3750]
+  expect Set.of(Tape.heard().filter(it => it.tone.is_marked).map(it => it.time)).size == 1
+}
+
+test "swing's case 5: at the quickest, each twin plays all 45 notes" {
+  set_time_limit(120s)
+  var piece = swung(crossing(48, 250, 0), 50)
+  piece.pace = 180
+  piece.melody.move_mark(0)
+  tab = open_piece(piece)
+  tab.click("Play")
+  listen(4s)
+  expect tempos(tab) == ["450 bpm", "450 bpm"] and pitches(:ada).size == 45
+  expect milliseconds(:ada)[..4] == [0, 99, 133, 233] and milliseconds(:ada) == milliseconds(:bob)
 }

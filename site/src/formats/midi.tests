@@ -1,4 +1,5 @@
-import ../rules/fixtures { Sketch, crossing, standing_at, trio }
+import ../rules/examples { Example }
+import ../rules/fixtures { Sketch, crossing, standing_at, swung, trio }
 import ../rules/scale { Scale }
 import ../rules/twin { Register }
 
@@ -132,4 +133,21 @@ test "case 1: the passage's notes, and the next, each have one tick in both trac
   expect together == [25, 26, 27, 28, 29, 30, 31]
   expect ada.notes[24..31].map(note => note.start - ada.notes[24].start)
     == [0, 454, 909, 1136, 1363, 1591, 1818]
+}
+
+test "swing's case 1: each note is held until the next is heard, and the last until the end" {
+  var piece = swung(Example.blank.piece(), 50)
+  piece.pace = 120
+  piece.redraw(0, standing_at(500, 500))
+  for step in [0, 1, 2, 3, 15] { piece.melody.write(step, 5) }
+  notes = read_tracks(encode(piece))[each(0, 1)].notes
+  expect notes.map(note => note.start) == [0, 375, 500, 875, 2000, 3875]
+  expect notes.map(note => note.end - note.start) == [375, 125, 375, 1125, 1875, 125]
+}
+
+// Step 46 has note 44. The ticket allows 20 ms.
+test "swing's case 3: each track swings in its own time" {
+  (twin, times) = each((0, [0, 640, 850, 1460, 11_380]), (1, [3650, 3830, 3890, 4080, 14_280]))
+  notes = read_tracks(encode(swung(crossing(0, 100, 0), 50)))[twin].notes
+  for i, note in notes[..4] + [notes[43]] { expect (note.start - times[i]).abs() <= 20 }
 }

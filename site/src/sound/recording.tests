@@ -2,7 +2,7 @@
 import json
 import math { tau }
 import test_tabs { becomes_true, open_tab }
-import ../rules/fixtures { crossing_with_eve, standing_at, trio }
+import ../rules/fixtures { crossing, crossing_with_eve, standing_at, swung, trio }
 import ../rules/twin { Instrument }
 
 with test_tabs
@@ -71,6 +71,18 @@ test "case 6: each note of the passage begins in all three octaves at once" {
       before = strength(samples, octave * hertz, time - 0.09)
       expect strength(samples, octave * hertz, time + 0.01) > 3.0 * before
     }
+  }
+}
+
+// These are steps 1 to 4 and step 46, for Ada and then for Bob.
+test "swing's case 3: the off-beats begin late, in each twin's own time" {
+  set_time_limit(120s)
+  samples = download(swung(crossing(0, 100, 0), 50))
+  for (hertz, time) in [
+    (523.3, 0.0), (622.3, 0.64), (784.0, 0.85), (466.2, 1.46), (466.2, 11.38),
+    (130.8, 3.65), (155.6, 3.83), (196.0, 3.89), (116.5, 4.08), (116.5, 14.28),
+  ] {
+    expect strength(samples, hertz, time + 0.01) > 3.0 * strength(samples, hertz, time - 0.09)
   }
 }
 

@@ -126,6 +126,20 @@ test "a twin sings alone while it's led, and then the piece begins again" {
   expect pitches(:eve) == [48, 48, 50, 52, 55, 57]
 }
 
+test "a twin who's led sings evenly, whatever the swing" {
+  set_time_limit(120s)
+  tab = open_trio()
+  tab.type("Swing", each("0", "50"))
+  tab.press_in(css(".keys"), "enter")
+  for _ in 0..130 { listen(10ms) }
+
+  // The notes are on steps 1, 2, 4 and 5, and a step in the middle takes a quarter of a second. The
+  // fake speaker's clock moves at the end of a wait, so it's 10 ms behind for all but the first.
+  sung = Tape.heard()
+  expect sung.map(it => (it.time - sung[0].time) / 1000) == [0, 240, 740, 990]
+  expect sung.all(it => it.tone.length == 250_000)
+}
+
 // The cross starts in the middle, and four presses take it a tenth of the way across the floor.
 test "a walk can be drawn with the keys alone" {
   tab = open_trio()
