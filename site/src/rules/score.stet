@@ -70,6 +70,9 @@ pub fn Score.new(piece: Piece) -> Score {
   // Each twin has the whole melody, and no tempo curve is bent to make them meet.
   claim every i, part in result.parts { follows(part, piece.melody, piece.tempo_curve(i)) }
 
+  // Each twin swings in its own time.
+  claim every part in result.parts { swings(part, piece.swing) }
+
   // The pass doesn't begin with a wait.
   claim any part in result.parts { part.entrance() == 0 }
 
@@ -111,11 +114,15 @@ spec fn follows(part: Part, melody: Melody, curve: [Micros]) -> Bool {
   }
 }
 
+spec fn swings(part: Part, swing: Swing) -> Bool {
+  every i, step in part.steps { step.onset == step.start + lateness(swing, i, step.length) }
+}
+
 fn Part.new(melody: Melody, curve: [Micros], swing: Swing, entrance: Micros) -> Part {
   proved require curve.size == melody.steps.size
   proved require every length in curve { 0 < length <= longest_step }
   proved require 0 <= entrance <= longest_part
-  claim follows(result, melody, curve)
+  claim follows(result, melody, curve) and swings(result, swing)
   claim every i, step in result.steps { step.start == entrance + curve[..i].sum() }
 
   Part {
@@ -145,3 +152,29 @@ pub fn Part.note_sounding(self, time: Micros) -> Step? {
 
 // When the last twin finishes.
 pub fn Score.length(self) -> Micros { @parts.map(part => part.exit()).max() else 0 }
+
+// A beat runs from the note on one on-beat to the note on the next, or to the twin's exit.
+spec fn beat_length(part: Part, beat: Int) -> Int {
+  (part.steps.get(2 * beat + 2)?.onset else part.exit()) - part.steps[2 * beat].onset
+}
+
+// Swing changes nobody's tempo: each of a twin's beats takes just as long as it does without it.
+pub proof fn swing_changes_no_beat(piece: Piece, unswung: Piece, index: Int, beat: Int) {
+  require unswung.swing == 0 and unswung.twins == piece.twins
+  require (unswung.melody, unswung.pace, unswung.passage)
+    == (piece.melody, piece.pace, piece.passage)
+  require 0 <= index < piece.twins.size and 0 <= beat < piece.melody.steps.size / 2
+
+  spec swung = Score(piece).parts[index]
+  spec even = Score(unswung).parts[index]
+  claim beat_length(swung, beat) == beat_length(even, beat)
+  claim every i, step in swung.steps { step.length == even.steps[i].length }
+}
+
+// With no swing, every note is heard as its step begins.
+pub proof fn no_swing_is_even(piece: Piece) {
+  require piece.swing == 0
+  claim every part in Score(piece).parts {
+    every step in part.steps { step.onset == step.start }
+  }
+}

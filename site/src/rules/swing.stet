@@ -16,5 +16,11 @@ pub fn percent_late(swing: Swing, step: Int) -> Swing {
 pub fn lateness(swing: Swing, step: Int, length: Micros) -> Micros {
   require 0 < length <= longest_step
 
+  // The off-beats are the second step, the fourth and so on, and the other notes aren't moved.
+  claim if step % 2 == 0 { result == 0 } else { 0 <= length * swing - 100 * result < 100 }
+
+  // A note is never early, and is always left at least half of its step.
+  claim 0 <= result <= length / 2
+
   length * percent_late(swing, step) / 100
 }
