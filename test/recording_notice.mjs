@@ -12,6 +12,7 @@ const longestPiece = {
   scale: "major",
   pace: 50,
   passage: { length: 16, tempo: 40, ease: 8 },
+  swing: 50,
   twins: ["ada", "bob", "eve", "otto", "pip", "viv"]
     .map(name => ({ name, walk: standingAt(1000), instrument: "harp", register: "middle" })),
 }
