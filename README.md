@@ -43,9 +43,11 @@ The rules are in site/src/rules, which has no vars or views. Time there is in wh
 
 **The passage** begins on this note. It changes the tempo curves first, and the entrances are worked backward from those, so all of this holds with it too.
 
+**The swing** is covered as well. On an off-beat, it's the late note that's together, and the twins begin that step at different times unless a passage gives them one tempo.
+
 ### Every note of the passage begins at the same instant in all voices
 
-**Proved.** Whatever the walks, each step of the passage starts at the same microsecond for every twin, in the score and in the tones, and the score's parting is the end of the last step that fits (score.stet, tones.stet). Each of those steps is an eighth at the passage's tempo, to within four microseconds. A step of the ease is timed from its fraction of the way to the line, to the nearest two-thousandth of the slant, and never from beyond the line. Every other step takes just the time that the drawn walk gives it (passage.stet).
+**Proved.** Whatever the walks, each step of the passage starts at the same microsecond for every twin, and so does its note at any swing, in the score and in the tones, and the score's parting is the end of the last step that fits (score.stet, tones.stet). Each of those steps is an eighth at the passage's tempo, to within four microseconds. A step of the ease is timed from its fraction of the way to the line, to the nearest two-thousandth of the slant, and never from beyond the line. Every other step takes just the time that the drawn walk gives it (passage.stet).
 
 **Only tested:** that the line is where a twin has the passage's tempo, that the twins, their stars and the shading are drawn in the right places, that each control changes its own setting, and that the notes are together live and in the WAV and MIDI files.
 
@@ -54,6 +56,18 @@ The rules are in site/src/rules, which has no vars or views. Time there is in wh
 **Proved.** Each twin's steps then take exactly the times of its drawn walk, whatever the passage's tempo and ease (passage.stet, score.stet).
 
 **Only tested:** that those are the times that the page gave before it had passages, and that older links and saved pieces open with a length of 0.
+
+### Swing changes nobody's tempo
+
+**Proved.** Each of a twin's steps takes just as long as it does with no swing. So does each beat, from when one on-beat is due to when the next is, or to the twin's finish (score.stet). A note on an on-beat begins with its step. One on an off-beat is late by the swing's percentage of that twin's own step, to within a microsecond, and never by more than half of it (swing.stet, score.stet, tones.stet).
+
+**Only tested:** that a note is held until the next one begins, that the tempos, curves and walks that are shown stay as they were, and that the swing is heard live and in the WAV and MIDI files. So is that the tangle, the grid and the room keep time with it, and that a twin who's being led sings evenly.
+
+### With a swing of 0, a piece sounds as it did
+
+**Proved.** Every note then begins with its step (score.stet, tones.stet).
+
+**Only tested:** that the examples and an old link have the times that the page gave before it had swing, and that they and older saved pieces open with a swing of 0.
 
 ### Each twin plays every note once per pass, in order
 
@@ -74,13 +88,15 @@ The rules are in site/src/rules, which has no vars or views. Time there is in wh
 
 **The passage** changes only how long steps take, and these proofs cover every setting. It's only tested that a setting begins the pass again just when it changes the timing.
 
+**The swing** keeps each note within its own step, and these proofs cover every amount. It's only tested that changing it begins the pass again.
+
 ### Redrawing one walk changes no other twin's tempo curve
 
 **Proved.** A redraw changes one walk and nothing else in the piece (piece.stet). The buttons for a walk can only redraw the chosen twin. A move of the pointer in the room can only do that to a draft, which began as the saved piece. The room's keys can do the same, and keep the draft (studio.stet, twin_controls.stet, drawing.stet, plotting.stet). Entrances are never stored, so they're worked out afresh for each change.
 
 **Only tested:** that a press chooses the twin under it, that letting go keeps the draft, and that what's kept is saved, with another tab open too.
 
-**The passage** is part of the curves that are proved not to change, its ease included. Its line is set by its tempo alone, and a redraw is proved to leave its settings alone.
+**The passage** is part of the curves that are proved not to change, its ease included. Its line is set by its tempo alone, and a redraw is proved to leave its settings alone, and the swing too.
 
 ### Walking toward the huge corner never makes a twin smaller or quicker
 
@@ -116,17 +132,17 @@ The rules are in site/src/rules, which has no vars or views. Time there is in wh
 
 ### The rest
 
-A link or a saved piece is checked as it's read, and refused if it would break a rule of the melody, the walks or the twins, or if a setting of the passage is out of range. The page then says so. A link has no checksum, so damage that spells another piece opens that one. The pictures and figures, the other gestures, Undo, saving and links are only tested, as is that an old link sounds as it did.
+A link or a saved piece is checked as it's read, and refused if it would break a rule of the melody, the walks or the twins, or if the swing or a setting of the passage is out of range. The page then says so. A link has no checksum, so damage that spells another piece opens that one. The pictures and figures, the other gestures, Undo, saving and links are only tested, as is that an old link sounds as it did.
 
 The scripts in test/ run the built page in Chromium. live_sound.mjs listens to its samples through Play, Pause and Rewind, and first_touch.mjs touches it while the browser is still holding sound back. lost_release.mjs lets go of the mouse without telling the page, and crash.mjs kills the browser after a change. recording_notice.mjs records the longest piece, and makes other recordings stall and fail. None has a real phone or loudspeaker, and the instruments were balanced by measurement and not by ear.
 
 ## The code
 
-In site/src, studio.stet holds the piece and its history, and player.stet plays it. The five panels are stage/, cast/, passage/, roll/ and tangle/, with toolbar/ above them. sound/ has the synthesizer, and formats/ writes links and files.
+In site/src, studio.stet holds the piece and its history, and player.stet plays it. The five panels are stage/, cast/, passage/, roll/ and tangle/, with toolbar/ above them, and slider.stet is the control that the passage and the swing share. sound/ has the synthesizer, and formats/ writes links and files.
 
 It uses Stet's look, icons, menus, dialog, toasts, tooltips, shortcuts and undo. It leaves out four parts that might have fitted:
 
 - extra/data_table, since the twins' rows are buttons that choose one, with nothing to sort or filter
 - extra/zoomable, since a drag in the room draws and a drag in the tangle moves the playhead, where it would pan
-- widgets/range_slider, since it has two thumbs, and the passage always begins at the star
+- widgets/range_slider, since it has two thumbs, where the swing is one number and the passage always begins at the star
 - extra/panes, since the pictures have fixed proportions, and stack on a phone
