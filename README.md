@@ -33,106 +33,109 @@ A phone allows no sound until a finger has first been lifted. So the first tap's
 
 ## Its rules
 
-The rules are in site/src/rules, which has no vars or views. Time there is in whole microseconds, so "the same instant" is exact. Claims in the other files say what the page does with them, and assume that vars and views behave as Stet's experimental model says.
+Each rule says what's proved and what's only tested, and how the passage bears on it. A *step* is one eighth of the melody. The *score* is the timetable that's worked out from a piece. It counts whole microseconds, so "the same instant" is exact.
+
+The proofs cover every walk, passage and swing, but they stop where a note is handed to the synthesizer. So for every rule, these are **only tested**:
+
+- **What you hear,** live and in the WAV and MIDI files, including which pitch each row of the grid has. Live, a device gets as little as 50 ms to prepare a note, and one that needs longer plays it late. If the page stalls, the rest of the pass moves later, which breaks the rhythm but drops no note.
+- **What you see** in the room, the grid, the tangle and the figures, and that it keeps time with the sound.
+- **That a click, a drag or a key makes the change that you meant,** to the right twin, step or setting.
+- **That the page works out a new score, with new entrances, after each change.**
+- **That the passage is applied to each twin's own walk, with the settings that you chose.** What it does to a walk is proved.
+
+The files named below hold the claims. Those outside site/src/rules also assume that vars and views behave as Stet's experimental model says.
 
 ### The marked note begins at the same instant in all voices
 
-**Proved.** Every piece has a marked note and a score. That note starts at the same microsecond for every twin, in the score and in the tones that are made from it, with no tempo curve bent to get it there (melody.stet, score.stet, tones.stet). The player moves all the tones of a stretch onto the speaker's clock by the same amount, and hands them over in order of time (player.stet).
+**Proved.** Every piece has a marked note, and every twin begins it at the same microsecond, with no tempo curve bent to get it there (melody.stet, score.stet, tones.stet). The player keeps those notes together as it hands them to the speaker (player.stet).
 
-**Only tested:** that they sound together, live and in the WAV file, and fall on one MIDI tick. Live, a device has to build a stretch's first tones within 50 ms, or they're late.
+With swing and a star on an off-beat, it's the late note that's together. The twins may begin that step at different times.
 
-**The passage** begins on this note. It changes the tempo curves first, and the entrances are worked backward from those, so all of this holds with it too.
-
-**The swing** is covered as well. On an off-beat, it's the late note that's together, and the twins begin that step at different times unless a passage gives them one tempo.
+**The passage** begins on this note. It changes the tempo curves first, and the entrances are worked backward from those.
 
 ### Every note of the passage begins at the same instant in all voices
 
-**Proved.** Whatever the walks, each step of the passage starts at the same microsecond for every twin, and so does its note at any swing, in the score and in the tones, and the score's parting is the end of the last step that fits (score.stet, tones.stet). Each of those steps is an eighth at the passage's tempo, to within four microseconds. A step of the ease is timed from its fraction of the way to the line, to the nearest two-thousandth of the slant, and never from beyond the line. Every other step takes just the time that the drawn walk gives it (passage.stet).
+**Proved.** Each step of the passage, and its note, begins at the same microsecond for every twin. The score keeps them together until its last step ends, or the melody does (score.stet, tones.stet).
 
-**Only tested:** that the line is where a twin has the passage's tempo, that the twins, their stars and the shading are drawn in the right places, that each control changes its own setting, and that the notes are together live and in the WAV and MIDI files.
+Each of those steps is an eighth at the passage's tempo. A step of the ease is timed from its share of the way to the line, and never from beyond it. Both hold apart from rounding. Every other step takes just the time that the drawn walk gives it (passage.stet).
+
+**Only tested:** that the line is where a twin has the passage's tempo.
 
 ### With a length of 0, the passage's other settings change no timing
 
 **Proved.** Each twin's steps then take exactly the times of its drawn walk, whatever the passage's tempo and ease (passage.stet, score.stet).
 
-**Only tested:** that those are the times that the page gave before it had passages, and that older links and saved pieces open with a length of 0.
+**Only tested:** that those are the times that the page gave before it had passages.
 
 ### Swing changes nobody's tempo
 
-**Proved.** Each of a twin's steps takes just as long as it does with no swing. So does each beat, from when one on-beat is due to when the next is, or to the twin's finish (score.stet). A note on an on-beat begins with its step. One on an off-beat is late by the swing's percentage of that twin's own step, to within a microsecond, and never by more than half of it (swing.stet, score.stet, tones.stet).
+**Proved.** Each of a twin's steps and beats takes just as long as it does with no swing. A note on an on-beat begins with its step. One on an off-beat is late by the swing's percentage of that twin's own step, to within a microsecond (swing.stet, score.stet, tones.stet).
 
-**Only tested:** that a note is held until the next one begins, that the tempos, curves and walks that are shown stay as they were, and that the swing is heard live and in the WAV and MIDI files. So is that the tangle, the grid and the room keep time with it, and that a twin who's being led sings evenly.
+**Only tested:** that a note is held until the next one begins, and that a twin who's being led sings evenly.
+
+**The passage** is swung like any other steps, at its own tempo.
 
 ### With a swing of 0, a piece sounds as it did
 
-**Proved.** Every note then begins with its step (score.stet, tones.stet).
+**Proved.** Every note then begins with its step, in the passage or out of it (score.stet, tones.stet).
 
-**Only tested:** that the examples and an old link have the times that the page gave before it had swing, and that they and older saved pieces open with a swing of 0.
+**Only tested:** that the examples and an old link have the times that the page gave before it had swing.
 
 ### Each twin plays every note once per pass, in order
 
-**Proved,** a link at a time:
+**Proved,** in separate parts:
 
-- A twin's tones for a whole pass are the melody's notes, each once and in order, in its own octave and instrument. The tones of all the twins are just those (tones.stet).
-- A pass is played in stretches. Each follows on from the last even if the page stalls, and cutting a pass up loses, doubles and reorders no tone (pass.stet, tones.stet).
-- The place that a pass gives for a pause is after every note that has begun, and after no other (pass.stet).
-- The player begins each stretch where the last one ended, and doesn't end a pass by itself until it has all been dealt. Pause asks the pass for its place, and that or any other jump tells the speaker to hush (player.stet).
-- For each stretch, the speaker is asked for just its tones, each once. Once it's been woken, it hands each to the synthesizer with its time unchanged. The only other thing that the speaker plays is a note that's being tried out (player.stet, speaker.stet, app.stet).
-- A recording hands each tone of the pass to the synthesizer once, at its time in its batch, and puts each batch at its time in the pass (recording.stet).
+- In a whole pass, a twin has the melody's notes and no others, each once and in order, in its own octave and instrument (tones.stet).
+- The player hands a pass to the speaker a short stretch at a time. Each stretch begins where the last one ended, even if the page stalls, and the pass doesn't run out before they've all been handed over. No note is lost, doubled or put out of order between them (pass.stet, tones.stet, player.stet).
+- Pause picks a place that's after every note that has begun, and before all the others. It tells the speaker to drop what's left, and so does any other jump (pass.stet, player.stet).
+- Once sound has been started, the speaker hands each note to the synthesizer once, with its time unchanged. It plays nothing else but the single notes that you hear as you write or lead a twin (player.stet, speaker.stet, app.stet).
+- A recording synthesizes each note of the pass once, at its time (recording.stet).
 
-**Only tested:**
+**Only tested:** that the player hands stretches over often enough, that it goes on from the right place after a pause, a rewind, a repeat or an edit, and that a change to the timing begins the pass again.
 
-- that the player deals often enough, from the piece in the room, and goes on from the right place after pauses, rewinds, repeats and edits
-- which pitch each degree of a scale has
-- the sound that the synthesizer makes, and the bytes of the MIDI and WAV files
-
-**The passage** changes only how long steps take, and these proofs cover every setting. It's only tested that a setting begins the pass again just when it changes the timing.
-
-**The swing** keeps each note within its own step, and these proofs cover every amount. It's only tested that changing it begins the pass again.
+**The passage** changes only how long steps take, and swing keeps each note within its own step.
 
 ### Redrawing one walk changes no other twin's tempo curve
 
-**Proved.** A redraw changes one walk and nothing else in the piece (piece.stet). The buttons for a walk can only redraw the chosen twin. A move of the pointer in the room can only do that to a draft, which began as the saved piece. The room's keys can do the same, and keep the draft (studio.stet, twin_controls.stet, drawing.stet, plotting.stet). Entrances are never stored, so they're worked out afresh for each change.
+**Proved.** A redraw changes one walk and nothing else in the piece (piece.stet). The buttons for a walk can change the piece only by redrawing the chosen twin. So can drawing in the room, by pointer or by keys (studio.stet, twin_controls.stet, drawing.stet, plotting.stet).
 
-**Only tested:** that a press chooses the twin under it, that letting go keeps the draft, and that what's kept is saved, with another tab open too.
+**Only tested:** that letting go keeps the walk, and that it's saved, with another tab open too.
 
-**The passage** is part of the curves that are proved not to change, its ease included. Its line is set by its tempo alone, and a redraw is proved to leave its settings alone, and the swing too.
+**The passage** and its ease are part of the curves that don't change. A redraw leaves its settings alone, and the swing too.
 
 ### Walking toward the huge corner never makes a twin smaller or quicker
 
-**Proved.** That holds for any two spots, and no part of the floor is flat (room.stet). Each step takes the time of a spot on the right one of the walk's 48 legs. So a walk that heads for the huge corner never speeds up, one that heads for the tiny corner never slows down, and one straight across keeps its tempo (walk.stet).
+**Proved.** That holds for any two spots, and no part of the floor is flat: going a two-hundredth of the way along the slant always changes both size and tempo (room.stet). So a walk that heads for the huge corner never speeds up, one that heads for the tiny corner never slows down, and one straight across keeps its tempo (walk.stet).
 
-**Only tested:** turning a drawn line into a walk, which rounds it to a thousandth of the room, where on its leg a step falls, that the twin is drawn there, and that a piece with a passage makes each twin's curve from its own walk.
+**Only tested:** turning the line that you draw into a walk, which is 48 straight legs rounded to a thousandth of the room. Each step is proved to be timed from the right leg, but where on that leg is only tested.
 
-**The passage** takes a twin off its drawn walk, so what's said here of a whole walk holds only outside the passage and its ease. A twin whose walk heads for the huge corner does speed up on its way to a quicker line, and gets smaller as it does.
+**The passage** takes a twin off its drawn walk, so what's said here of a walk holds only outside the passage and its ease. A twin whose walk heads for the huge corner does speed up and shrink on its way to a quicker line.
 
 ### Quicker and Slower keep a curve's shape
 
-**Proved.** A press moves every spot of the walk the same distance along the slant, and is refused just when one would pass a corner. A refused press redraws nothing (room.stet, walk.stet, twin_controls.stet). The opposite move is then always allowed, and each step is timed from the same place along the slant as before, to within a two-thousandth of its length (walk.stet). A slide along a wall isn't undone, so the line on the floor may differ.
+**Proved.** A press moves every spot of the walk the same distance along the slant. It's refused just when a spot would pass a corner, and then it redraws nothing (room.stet, walk.stet, twin_controls.stet). Moving the walk back by the same distance is always allowed, and gives back the tempo curve, apart from rounding (walk.stet). A slide along a wall isn't undone, so the line on the floor may differ.
 
-**Only tested:** that each button moves the chosen twin's own walk, how far and which way, and that a refusal says so and leaves Undo and playback alone.
+**Only tested:** how far and which way each button moves the walk, and that a refusal says so and leaves Undo and playback alone.
 
 **The passage** stays where it is, so the shape that's kept is the drawn walk's. A press changes the tempos of the ease only in part, and that of the passage not at all. It's refused if the drawn walk would pass a corner, even on steps that the twin takes on the line.
 
 ### An edit to the melody changes only the steps that were edited
 
-**Proved.** Writing or erasing a note changes no other step, and Clear keeps just the starred note. Adding a bar puts rests on the end, and removing one takes off just the last. None of them moves the star, and moving it changes no note (melody.stet).
+**Proved.** Writing or erasing a note changes no other step, and Clear keeps just the starred note. Adding a bar puts rests on the end, and removing one takes off just the last bar. None of them moves the star, and moving it changes no note (melody.stet).
 
-**Only tested:** that a click, a sweep, a key or a button makes the right edit to the right steps.
-
-**The passage** isn't part of the melody, so these edits can't reach its settings. Moving the star moves it, and adding or removing a bar changes how much of it fits.
+**The passage** moves with the star, and adding or removing a bar changes how much of it fits. That these edits leave its settings alone is only tested.
 
 ### A new note or instrument is heard within about two seconds
 
-**Proved.** Each stretch of a pass is made from the piece as it is then, and the speaker is given none of its tones more than two seconds early, whether or not the tab is hidden (pass.stet, player.stet).
+**Proved.** The speaker is never given a note more than two seconds early, whether or not the tab is hidden (pass.stet, player.stet). A note can't be changed once the speaker has it. So one that's being held keeps its old length and instrument to its end, however long that is.
 
-**Only tested:** that a change in another tab reaches this one.
+**Only tested:** that the notes which are handed over after an edit include it, that the pass goes on without starting over, and that a change in another tab reaches this one.
 
 **The passage** makes no difference to this. Writing or erasing a note in it changes no timing, since it counts rests as well as notes.
 
 ### The rest
 
-A link or a saved piece is checked as it's read, and refused if it would break a rule of the melody, the walks or the twins, or if the swing or a setting of the passage is out of range. The page then says so. A link has no checksum, so damage that spells another piece opens that one. The pictures and figures, the other gestures, Undo, saving and links are only tested, as is that an old link sounds as it did.
+A link or a saved piece is checked as it's read, and refused if it would break a rule of the melody, the walks or the twins, or if the swing or a setting of the passage is out of range. The page then says so. A link has no checksum, so damage that spells another piece opens that one. Undo, saving and links are only tested, as is that older links and saved pieces open with no passage and no swing.
 
 The scripts in test/ run the built page in Chromium. live_sound.mjs listens to its samples through Play, Pause and Rewind, and first_touch.mjs touches it while the browser is still holding sound back. lost_release.mjs lets go of the mouse without telling the page, and crash.mjs kills the browser after a change. recording_notice.mjs records the longest piece, and makes other recordings stall and fail. None has a real phone or loudspeaker, and the instruments were balanced by measurement and not by ear.
 
