@@ -39,3 +39,39 @@ These were right:
 - **Undo keeps 1,000 steps, and each arrow key on a slider is one.** After 1,002 presses, the piece that an example had replaced couldn't be brought back. README.md and the "Replace your piece?" question name only leaving the page, and a change in another tab.
 - **A drag that begins off the floor redraws a walk.** At 390 px, a 30 px swipe up on the dark above the room's walls didn't scroll. It stood Ada in the tiny corner, at 290 bpm, in place of her walk.
 - **Links have no checksum,** as an earlier ticket chose. One changed letter opened a piece at a pace of 91 in place of 77, with no warning.
+
+## 2027-01-08, a second look (1dde9ce)
+
+The code is the same as above, and I didn't try those four bugs again. I used the built page in headless Chromium, with touch and high contrast emulated. Nothing was tried on a real phone, or by ear.
+
+These were right:
+
+- **Editing.** 700 random clicks, drags and keys, some of the keys in the middle of a drag, gave no error. Undoing all 277 changes gave back the first piece, and Redo and a reload each gave the last.
+- **Keeping work.** With storage blocked, the page says that it couldn't save. A tab that was frozen, or was returned to by Back, took up another tab's change. Just opening a second tab leaves Undo alone. The piece outlasted three crashes in a row. A second link that's opened over the first one's question is the one that Replace opens.
+- **Sound.** The audio clock kept time through three minutes of repeats, and a long drag across the tangle. No note was lost in a hidden tab, or when the browser suspended the sound. A led twin who's held still sang within 2% of the tempo shown.
+
+### Bugs, worst first
+
+1. **A WAV file can hold a different piece from the one that was asked for.**
+   - Input: open "Rain on the skylight", and set the pace to 50. Choose Share, "Download as sound", and choose it again a second later. Then set the pace to 180 while "Recording one pass…" is still up, which here was for about 5 s.
+   - Right: two files of 38.37 s, since both were asked for at a pace of 50. The first file isn't affected by the later change, and the second shouldn't be either.
+   - Seen: the first was 38.37 s long and the second 13.19 s, which is the piece at 180. There was no warning, in 3 runs of 3. It happens with whole pieces too. I downloaded "Rain on the skylight", opened "Crossing" and downloaded that, and opened "Empty room", all before the first file came. The second file was "Empty room" (8.54 s), and "Crossing" (18.83 s) never came.
+
+2. **On a narrow phone, tapping a twin can wipe out its walk.**
+   - Input: open "Eye to eye" at 344 px, with Ada chosen. Tap Otto in the room, and let the finger move 1 px before it's lifted. A mouse does the same.
+   - Right: Otto is chosen and keeps his walk, as he does at 360 and 390 px, even with a move of 3 px.
+   - Seen: the room jumped down 20 px under the finger, and Otto's walk was replaced by a short line. He went from 85–184 bpm to 84–103, and his entrance from 5.97 s to 2.52 s. That was saved, and only Undo before a reload brings the walk back.
+   - Of the widths from 320 to 440 px, the room jumps at 339 to 346, where the words above it take one more line for some twins' names than for others. That's with Liberation Sans, so a phone's own font may have other widths.
+
+3. **In high contrast, the melody can't be seen.**
+   - Input: open the page with `forced-colors: active`, which is what a Windows contrast theme sets. I used DevTools' emulation, in light and in dark.
+   - Right: the grid shows its notes, since SPEC.md has the composer write a melody there.
+   - Seen: the grid is blank, with no notes and no lines. Only the stars above it and the pitches' names are left. In the light theme, the tangle's playhead and the chosen twin's entrance are also white on white, or nearly.
+
+### For the owner to decide
+
+- **A phone on its side can hardly be scrolled past the room.** At 844 by 390, the room is 455 px high, and takes up to 95% of the screen. A swipe up the middle of the first screen didn't scroll, and replaced Ada's walk (70–245 bpm became 177–179). Once the title has gone by, only the 16 px margins scroll. Should the room be smaller there?
+- **Space presses the last button that was clicked.** It's meant for people who use the keys, but README.md says "Press Play or Space". I clicked "Remove Eve" and pressed Space to hear the result, and that removed Ada too. A double click on Remove also takes both. Undo brings them back.
+- **A mouse can't reach 20 of the 131 paces.** At 1280 px, a drag of a pixel at a time skips 100, and 132, which is the pace of "Crossing". At 1024 px it skips 120, which the ticket's case 1 asks for. Pace has no − and + buttons, as the other sliders do, so those need the arrow keys.
+- **A walk that's being drawn by keys is lost to a click on the grid,** and Undo doesn't have it. Tab, or a click on the tangle, keeps it.
+- **Cancel on "Replace your piece?" takes the link out of the address.** The question advises copying your own link first, which needs Cancel, and the other link then has to be found again.
