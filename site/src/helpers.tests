@@ -1,6 +1,6 @@
 // What the page tests share: a speaker that remembers, and a tab on the trio from the fixtures.
 import json
-import test_tabs { BrowserTab, css, open_tab, wait }
+import test_tabs { BrowserTab, css, open_blank_tab, open_tab, wait }
 import ./rules/fixtures { trio }
 import ./rules/piece { Piece }
 import ./rules/room { Micros }
@@ -62,6 +62,16 @@ pub fn open_piece(piece: Piece) -> BrowserTab {
   tab
 }
 
+// A fresh browser with a touch screen, which shows "Eye to eye".
+pub fn open_on_phone(width: Int) -> BrowserTab {
+  tab = open_blank_tab()
+  tab.add_touch_screen()
+  tab.resize(width, 800)
+  tab.visit("/")
+  tab.set_frame_rate(20)
+  tab
+}
+
 pub fn saved_piece(tab: BrowserTab) -> Piece {
   json.try_decode<Piece>(tab.stored(:unsent, "piece") else "") else panic("nothing is saved")
 }
@@ -82,3 +92,8 @@ pub fn meeting(tab: BrowserTab) -> List<Text> {
 }
 
 pub fn tempos(tab: BrowserTab) -> List<Text> { tab.texts(css(".member .tempos")) }
+
+// In seconds, to a tenth.
+pub fn playhead(tab: BrowserTab) -> F64 {
+  tab.attribute(css("#tangle"), "aria-valuenow")?.to_float() else panic("the playhead has a time")
+}

@@ -1,13 +1,11 @@
 import test_tabs { BrowserTab, css }
 import ../helpers {
-  FakeSpeaker, Reel, Tape, entrances, listen, open_piece, open_trio, pitches, tempos,
+  FakeSpeaker, Reel, Tape, entrances, listen, open_piece, open_trio, pitches, playhead, tempos,
 }
 import ../rules/fixtures { swung, trio }
 import ../sound/speaker { Speaker }
 
 with test_tabs, Tape = Reel {}, Speaker = FakeSpeaker {}
-
-fn playhead(tab: BrowserTab) -> Text? { tab.attribute(css("#tangle"), "aria-valuenow") }
 
 // The pass takes 5 seconds, so a second is 110 wide, and the meeting is at 40 + 275. The average
 // entrance is at 1.2 seconds, which puts Eve 1.2 ahead, Bob 0.3 behind and Ada 0.9 behind.
@@ -31,12 +29,12 @@ test "dragging the playhead moves the room, silently, until it's let go" {
   tab = open_trio()
   tab.point_at(css("#tangle"), 150.0, 50.0)
   tab.pointer_down()
-  expect playhead(tab) == "1"
+  expect playhead(tab) == 1.0
   tab.point_at(css("#tangle"), 322.0, 50.0)
   tab.pointer_up()
   tab.point_at(css("#tangle"), 500.0, 50.0)
   listen(200ms)
-  expect playhead(tab) == "2.6" and Tape.heard().is_empty()
+  expect playhead(tab) == 2.6 and Tape.heard().is_empty()
   expect tab.count(css(".played")) == 12 and tab.count(css(".spotlight")) == 3
 }
 
@@ -51,13 +49,13 @@ test "a finger that comes down on a thread drags the playhead too" {
   }
 
   tab.finger_up()
-  expect playhead(tab) == "4"
+  expect playhead(tab) == 4.0
 }
 
 test "the arrow keys move the playhead, and Play at the end starts over" {
   tab = open_trio()
   for _ in 0..30 { tab.press_in(css("#tangle"), "right") }
-  expect playhead(tab) == "5" and tab.attribute(css(".playhead"), "d") == "M590 2V206"
+  expect playhead(tab) == 5.0 and tab.attribute(css(".playhead"), "d") == "M590 2V206"
   tab.click("Play")
   listen(500ms)
   expect pitches(:eve) == [48]
