@@ -1,6 +1,11 @@
 // A swipe that scrolls the page does nothing else.
+import json
+import random
 import test_tabs { BrowserTab, css }
-import ./helpers { FakeSpeaker, Reel, Tape, listen, open_on_phone, playhead }
+import ./helpers { FakeSpeaker, Reel, Tape, listen, open_on_phone, playhead, saved_piece }
+import ./rules/fixtures { trio }
+import ./rules/score { Score }
+import ./rules/tones
 import ./sound/speaker { Speaker }
 
 with test_tabs, Tape = Reel {}, Speaker = FakeSpeaker {}
@@ -47,4 +52,48 @@ test "a drag along a slider sets it, and so does a tap on its track, each as one
   expect readings(tab)[3..] == ["50%", "116 bpm"]
   tab.tap("Undo")
   expect readings(tab) == untouched and tab.is_disabled("Undo")
+}
+
+// The room is left out, since a finger there draws and never scrolls.
+const parts: List<Text> = [
+  ".transport", ".cast", ".passage", "section:has(#grid)", "section:has(#tangle)",
+]
+
+// Each finger rests for a moment, and then goes the way that the page can scroll. It may waver
+// first, and it may slant by as much as 45 degrees, past which a browser doesn't scroll.
+test "whatever control a swipe begins on, the page scrolls and does nothing else" {
+  set_time_limit(120s)
+  part = parts[each(0..parts.size)]
+  var rng = random.new(part.size)
+  piece = trio()
+  tab = open_on_phone(390)
+  tab.store(:unsent, "piece", json.encode(piece))
+  tab.reload()
+  tab.set_frame_rate(2)
+  tab.tap("Play")
+  shown = tab.screen()
+  corner = tab.bounding_box(css(part))
+  for box in tab.bounding_boxes(css("{part} :is(button, input, select, [tabindex])")) {
+    for (waver, slant) in [(8.0, 0.0), (0.0, rng.float()), (0.0, 1.0)] {
+      x = (box.x - corner.x + box.width * (0.1 + 0.8 * rng.float())).round()
+      y = (box.y - corner.y + box.height * (0.3 + 0.4 * rng.float())).round()
+      tab.finger_down(css(part), x, y)
+      before = scrolled(tab)
+      listen(50ms)
+      down = if before > 800.0 { 80.0 } else { -80.0 }
+      inward = if x < corner.width / 2.0 { 1.0 } else { -1.0 }
+      if waver > 0.0 { tab.finger_move(css(part), x + inward * waver, y) }
+      tab.finger_move(css(part), x + inward * slant * 80.0, y + down)
+      tab.finger_up()
+      expect scrolled(tab) != before
+      expect saved_piece(tab) == piece and tab.screen() == shown
+    }
+  }
+
+  // What's been heard is one whole pass, in time, and no other note.
+  score = Score(piece)
+  listen(score.length() * 1us - Duration.from_ms((playhead(tab) * 1000.0).to_int_clamped()))
+  (heard, pass) = (Tape.heard(), tones.of_all_twins(piece, score, tones.whole_pass(score)))
+  expect heard.size == pass.size and pass.all(tone => heard.any(it => it.tone == tone))
+  expect heard.all(it => it.time - it.tone.start == heard[0].time)
 }
