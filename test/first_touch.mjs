@@ -1,6 +1,6 @@
 #!/usr/bin/env node
-// A browser allows no sound until a finger has first been lifted, though notes are tried out as it
-// goes down. These tests have a real AudioContext, under that rule.
+// A browser allows no sound until a finger has first been lifted, though a twin who's led sings
+// before that. These tests have a real AudioContext, under that rule.
 import assert from "node:assert/strict"
 import { test } from "node:test"
 import { setTimeout as sleep } from "node:timers/promises"

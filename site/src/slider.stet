@@ -1,3 +1,4 @@
+import browser
 import icons { Icon }
 
 // A whole number from `least` to `most`, which is only set when the slider is let go. A slider may
@@ -17,12 +18,6 @@ pub view Slider(
   var held_at: Int? = none
   live shown = @held_at else current
 
-  task follow_current {
-    restart on current
-
-    @held_at = none
-  }
-
   <div class="slider" ...>
     <label for={input_id}>{label}</label>
     <button
@@ -33,15 +28,14 @@ pub view Slider(
     >
       <Icon name={icons.minus}/>
     </button>
-    <input
+    <Track
       id={input_id}
-      type="range"
-      min={least}
-      max={most}
-      value={@shown}
+      current={current}
+      least={least}
+      most={most}
+      held_at={edit @held_at}
       aria-valuetext={describe(@shown)}
-      on.input={@held_at = value}
-      on.change={on.set(value)}
+      on.set={on.set(value)}
     />
     <button
       class="ghost small icon"
@@ -53,4 +47,42 @@ pub view Slider(
     </button>
     <output>{describe(@shown)}</output>
   </div>
+}
+
+// The part that slides. `held_at` is where its thumb is while it's being held.
+pub view Track(current: Int, least: Int, most: Int, edit held_at: Int?, on.set: Int, ...input) {
+  // The browser moves the thumb to a finger as it lands. If it then takes that finger for a scroll,
+  // it cancels the pointer, but may go on moving the thumb until the touch ends.
+  var is_given_up = false
+  live shown = @held_at else current
+
+  task follow_current {
+    restart on current
+
+    @held_at = none
+  }
+
+  <input
+    type="range"
+    min={least}
+    max={most}
+    value={@shown}
+    on.input={if @is_given_up { put_back(event.handle, current) } else { @held_at = value }}
+    on.change={on.set(value)}
+    on.pointerdown={@is_given_up = false}
+    on.pointercancel={
+      @is_given_up = true
+      @held_at = none
+    }
+    on.touchend={@is_given_up = false}
+    on.touchcancel={@is_given_up = false}
+    ...
+  />
+}
+
+// No var has changed, so the page wouldn't draw the thumb again by itself.
+fn put_back(moved: EventHandle, current: Int) {
+  if browser.event_of(moved)?.target?.as<HTMLInputElement>() is some(input) {
+    input.value = "{current}"
+  }
 }

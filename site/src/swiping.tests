@@ -2,7 +2,9 @@
 import json
 import random
 import test_tabs { BrowserTab, css }
-import ./helpers { FakeSpeaker, Reel, Tape, listen, open_on_phone, playhead, saved_piece }
+import ./helpers {
+  FakeSpeaker, Reel, Tape, listen, open_on_phone, open_trio, playhead, saved_piece,
+}
 import ./rules/fixtures { trio }
 import ./rules/score { Score }
 import ./rules/tones
@@ -54,13 +56,46 @@ test "a drag along a slider sets it, and so does a tap on its track, each as one
   expect readings(tab) == untouched and tab.is_disabled("Undo")
 }
 
+test "a slider whose touch is interrupted goes back, and can still be set" {
+  set_time_limit(120s)
+  tab = open_on_phone(390)
+  for slider in ["Swing", "Pace"] {
+    (box, before) = (tab.bounding_box(slider), tab.value(slider))
+    tab.finger_down(slider, 8.0, box.height / 2.0)
+    tab.finger_move(slider, box.width, box.height / 2.0)
+    expect tab.value(slider) != before
+    tab.cancel_touch()
+    expect tab.value(slider) == before and readings(tab) == untouched
+  }
+
+  tab.press_in("Swing", "right")
+  expect readings(tab)[3] == "1%"
+}
+
+test "a tap on the tangle or the grid acts as it's lifted, where it landed" {
+  set_time_limit(120s)
+  tab = open_trio()
+  tab.finger_down(css("#tangle"), 150.0, 50.0)
+  expect playhead(tab) == 0.0
+  tab.finger_up()
+  expect playhead(tab) == 1.0
+  for first_note in ["1: D5", "2: D4"] {
+    before = tab.texts(css(".note"))
+    tab.finger_down(css("#grid"), 5.0, 5.0)
+    expect tab.texts(css(".note")) == before
+    tab.finger_up()
+    expect tab.texts(css(".note"))[0] == first_note
+  }
+}
+
 // The room is left out, since a finger there draws and never scrolls.
 const parts: List<Text> = [
   ".transport", ".cast", ".passage", "section:has(#grid)", "section:has(#tangle)",
 ]
 
 // Each finger rests for a moment, and then goes the way that the page can scroll. It may waver
-// first, and it may slant by as much as 45 degrees, past which a browser doesn't scroll.
+// first, and it may slant by as much as 45 degrees, past which a browser doesn't scroll. A swipe
+// takes about a second to test, and there are many buttons, so each of those gets just one.
 test "whatever control a swipe begins on, the page scrolls and does nothing else" {
   set_time_limit(120s)
   part = parts[each(0..parts.size)]
@@ -73,19 +108,22 @@ test "whatever control a swipe begins on, the page scrolls and does nothing else
   tab.tap("Play")
   shown = tab.screen()
   corner = tab.bounding_box(css(part))
+  buttons = tab.bounding_boxes(css("{part} button"))
   for box in tab.bounding_boxes(css("{part} :is(button, input, select, [tabindex])")) {
-    for (waver, slant) in [(8.0, 0.0), (0.0, rng.float()), (0.0, 1.0)] {
+    ways: List<(F64, F64)> = [(8.0, 0.0), (0.0, rng.float()), (0.0, 1.0)]
+    for (waver, slant) in if buttons.has(box) { [ways[rng.below(3)]] } else { ways } {
       x = (box.x - corner.x + box.width * (0.1 + 0.8 * rng.float())).round()
       y = (box.y - corner.y + box.height * (0.3 + 0.4 * rng.float())).round()
       tab.finger_down(css(part), x, y)
-      before = scrolled(tab)
       listen(50ms)
-      down = if before > 800.0 { 80.0 } else { -80.0 }
+      page = tab.bounding_box(css(".page"))
+      can_go_up = page.y + page.height > 820.0 and tab.bounding_box(css(part)).y + y > 100.0
+      down = if can_go_up { -40.0 } else { 40.0 }
       inward = if x < corner.width / 2.0 { 1.0 } else { -1.0 }
       if waver > 0.0 { tab.finger_move(css(part), x + inward * waver, y) }
-      tab.finger_move(css(part), x + inward * slant * 80.0, y + down)
+      tab.finger_move(css(part), x + inward * slant * 40.0, y + down)
       tab.finger_up()
-      expect scrolled(tab) != before
+      expect scrolled(tab) != -page.y
       expect saved_piece(tab) == piece and tab.screen() == shown
     }
   }

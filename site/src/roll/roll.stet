@@ -51,9 +51,10 @@ view Grid(tune: Melody, scale: Scale, passage: Passage) {
     role="application"
     aria-label="Notes. The arrow keys move and write, Delete erases, and Enter moves the star."
     on.pointerdown={writing.press(event)}
+    on.mousedown={writing.accept_press()}
     on.pointermove={writing.move(event)}
     on.pointerup={writing.release(event)}
-    on.pointercancel={if studio.is_dragging(:melody, event) { studio.cancel_drag() }}
+    on.pointercancel={writing.cancel(event)}
     on.keydown={writing.press_key(event)}
   >
     for degree in 0..degree_count {

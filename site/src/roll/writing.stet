@@ -13,10 +13,19 @@ data Pen { cell: Cell, will_erase: Bool = false }
 
 var pen = Pen { cell: Cell { step: 0, degree: 0 } }
 
+// A finger may have come to scroll, so its press waits until it's lifted. A pointer that can't
+// scroll sends a `mousedown` straight after its press, and that ends the wait.
+var waiting: PointerEvent? = none
+
 // The step that the keys work on, which is the last one that was touched.
 pub live cursor = min(@pen.cell.step, studio.piece.melody.steps.size - 1)
 
 pub fn press(event: PointerEvent) {
+  if studio.may_drag(event) { @waiting = event }
+}
+
+pub fn accept_press() {
+  event = @waiting.take() else return
   if not studio.may_drag(event) { return }
   studio.begin_drag(:melody, event.id)
   pressed = cell_under(event)
@@ -35,9 +44,15 @@ pub fn move(event: PointerEvent) {
 }
 
 pub fn release(event: PointerEvent) {
+  if @waiting?.id == event.id { accept_press() }
   if not studio.is_dragging(:melody, event) { return }
   studio.finish_drag()
   if @pen.will_erase { erase() }
+}
+
+pub fn cancel(event: PointerEvent) {
+  if @waiting?.id == event.id { @waiting = none }
+  if studio.is_dragging(:melody, event) { studio.cancel_drag() }
 }
 
 fn cell_under(event: PointerEvent) -> Cell {

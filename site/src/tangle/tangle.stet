@@ -1,16 +1,19 @@
 // The whole pass at a glance, with a playhead to drag.
 import ../player
 import ../pointer
-import ../rules/room { Pace, in_seconds, second }
+import ../rules/room { in_seconds, second }
 import ../rules/score { Part }
 import ../rules/swing { most_swing }
 import ../rules/twin { Name }
-import ../slider { Slider }
+import ../slider { Slider, Track }
 import ../studio
 import ../svg
 import ./chart { Chart }
 
 const key_stride = second / 4
+
+// A browser has decided whether to scroll before a finger has gone this many pixels.
+const scroll_slack = 20.0
 
 var window_width = Window.size().0
 
@@ -58,14 +61,25 @@ pub view Tangle() {
   </section>
 }
 
+type Hold = released | waiting(from: PointerEvent) | scrubbing
+
+fn is_sideways(from: PointerEvent, to: PointerEvent) -> Bool {
+  (to.client_x - from.client_x).abs() > max((to.client_y - from.client_y).abs(), scroll_slack)
+}
+
 view Timeline() {
-  var is_scrubbing = false
+  // A finger may have come to scroll, so its press waits until it has gone sideways or is lifted.
+  // A pointer that can't scroll sends a `mousedown` straight after its press.
+  var hold: Hold = :released
+
+  fn seek(event: PointerEvent) {
+    player.seek(@layout.time_at(event.x * @layout.width / event.width))
+  }
 
   fn scrub(event: PointerEvent) {
-    @is_scrubbing = @is_scrubbing and pointer.is_down(event)
-    if @is_scrubbing {
-      player.seek(@layout.time_at(event.x * @layout.width / event.width))
-    }
+    if not pointer.is_down(event) { @hold = :released }
+    if @hold is :waiting(from) and is_sideways(from, event) { @hold = :scrubbing }
+    if @hold is :scrubbing { seek(event) }
   }
 
   <svg
@@ -77,13 +91,18 @@ view Timeline() {
     aria-valuemin="0"
     aria-valuemax={room.seconds(@layout.length).round_to(1)}
     aria-valuenow={room.seconds(player.position).round_to(1)}
-    on.pointerdown={
-      @is_scrubbing = event.button == 0
-      scrub(event)
+    on.pointerdown={@hold = if event.button == 0 { :waiting(event) } else { :released }}
+    on.mousedown={
+      :waiting(from) = @hold else return
+      @hold = :scrubbing
+      seek(from)
     }
     on.pointermove={scrub(event)}
-    on.pointerup={@is_scrubbing = false}
-    on.pointercancel={@is_scrubbing = false}
+    on.pointerup={
+      if @hold is :waiting(_) { seek(event) }
+      @hold = :released
+    }
+    on.pointercancel={@hold = :released}
     on.keydown.left.prevent={player.seek(player.position - key_stride)}
     on.keydown.right.prevent={player.seek(player.position + key_stride)}
   >
@@ -136,26 +155,18 @@ view Thread(name: Name, part: Part, lane_y: F64) {
 
 // The pace is only set when the slider is let go, since each change begins the pass again.
 view PaceSlider() {
-  var held_at: Pace? = none
-  live shown: Pace = @held_at else studio.piece.pace
-
-  task follow_piece {
-    restart on studio.piece.pace
-
-    @held_at = none
-  }
+  var held_at: Int? = none
 
   <div class="row end pace">
     <label for="pace">"Pace"</label>
-    <input
+    <Track
       id="pace"
-      type="range"
-      min={room.slowest_pace}
-      max={room.quickest_pace}
-      value={@shown}
-      on.input={@held_at = value}
-      on.change={studio.change(piece => piece.pace = value)}
+      current={studio.piece.pace}
+      least={room.slowest_pace}
+      most={room.quickest_pace}
+      held_at={edit @held_at}
+      on.set={studio.change(piece => piece.pace = value)}
     />
-    <output>"{@shown} bpm"</output>
+    <output>"{@held_at else studio.piece.pace} bpm"</output>
   </div>
 }
