@@ -21,6 +21,8 @@ It's written in Stet, whose pages are experimental, and has been tried only in C
 - **Let it swing.** Swing is beside the pace, under the tangle. Like the passage's settings, it has a slider and buttons that move it by one, and a drag or a press is one step of Undo. The tangle's ticks, the grid's lights, and the room's footprints, stars and ripples go with the sound. The grid's columns stay even.
 - **Keep it.** The browser remembers one piece, even through a crash, and all its tabs share that. Undo lasts until you leave the page or make a change in another tab. Share gives a link, a WAV file or a MIDI file, and Pieces has five examples and an empty room. A WAV file can take several seconds, so a notice stays up until it's handed over, and another says if the recording fails.
 
+Once you've pressed a button or chosen from a menu by mouse or finger, **Space** plays or pauses, and does nothing else. A button that you've reached by the keys is pressed by Space or Enter, as often as you like, until you next click or tap. An open menu or question keeps its own keys.
+
 A walk is divided evenly among the melody's eighth notes, so where it goes matters, and how fast you drew it doesn't. The pace is the tempo in the middle of the room, and the two corners are 2.5 times quicker and slower.
 
 The passage's **length** is 0 to 48 eighths, and at 0 its other settings have no effect. Its **tempo** is 40 to 250% of the pace, and is a line across the room's slant. Its **ease** is 0 to 8 eighths on each side. With an ease of E, a twin who's k steps from the passage is (E + 1 − k) / (E + 1) of the way along the slant from its own walk to the line. The passage moves with the star, and whatever falls outside the melody is left out until there's room. A twin is on the line from its star to the end of the passage's last step, so with no ease it crosses in the half step on each side. The passage never changes a drawn walk, and no edit to a walk or to the melody changes its settings. Older links and saved pieces open with a length of 0, a tempo of 100% and an ease of 0.

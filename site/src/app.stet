@@ -27,7 +27,11 @@ view Page() {
     class="page dark"
     on.keydown={keys.press(event)}
     on.pointermove={studio.cancel_drag_if_let_go(event)}
-    on.pointerup={player.lift_finger()}
+    on.mousedown={keys.note_click()}
+    on.pointerup={
+      keys.note_click()
+      player.lift_finger()
+    }
     on.pointercancel={player.cancel_audition()}
   >
     <header>
