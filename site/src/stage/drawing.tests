@@ -1,8 +1,8 @@
 import random
 import test_tabs { BrowserTab, css, open_tab }
 import ../helpers {
-  FakeSpeaker, Reel, Tape, entrances, expect_only_redrawn, listen, open_trio, pitches, saved_piece,
-  tempos,
+  FakeSpeaker, Reel, Tape, entrances, expect_only_redrawn, listen, open_on_phone, open_trio,
+  pitches, saved_piece, tempos,
 }
 import ../rules/fixtures { trio }
 import ../rules/walk { Walk }
@@ -89,6 +89,28 @@ test "a click chooses a twin, and never wipes out a walk" {
 
   expect tab.is_visible("Remove Bob")
   expect tempos(tab) == untouched
+}
+
+test "on a narrow phone, a tap on Otto that slips a pixel chooses him, and he keeps his walk" {
+  set_time_limit(120s)
+  tab = open_on_phone(344)
+  (room, otto) = (tab.bounding_box(picture()), tab.bounding_box(css(".walker.twin-otto")))
+  stage = tab.bounding_box(css(".stage"))
+  (x, y) = (otto.x - stage.x + otto.width / 2.0, otto.y - stage.y + otto.height / 2.0)
+  if each(true, false) {
+    tab.finger_down(css(".stage"), x, y)
+    tab.finger_move(css(".stage"), x + 1.0, y)
+    tab.finger_up()
+  } else {
+    tab.point_at(css(".stage"), x, y)
+    tab.pointer_down()
+    tab.point_at(css(".stage"), x + 1.0, y)
+    tab.pointer_up()
+  }
+
+  expect tab.is_visible("Remove Otto") and tab.is_disabled("Undo")
+  expect (tempos(tab)[3], entrances(tab)[3]) == ("85–184 bpm", "5.97 s")
+  expect tab.bounding_box(picture()) == room
 }
 
 test "Escape gives up a walk that's half drawn" {
