@@ -43,6 +43,8 @@ task report_unreadable_save {
 }
 
 pub fn choose(name: Name) {
+  claim never uses Storage.set
+
   cancel_drag()
   @chosen_name = name
 }

@@ -23,6 +23,12 @@ const trio = {
   ],
 }
 
+export const sixTwins = {
+  ...trio,
+  twins: ["ada", "bob", "eve", "otto", "pip", "viv"]
+    .map((name, i) => ({ ...trio.twins[0], name, walk: standingAt(200 * i) })),
+}
+
 export const withTrio = (prepare, steps) => withPiece(trio, prepare, steps)
 
 // Gives `steps` a tab on the piece, in a new browser. `prepare` runs there before the page does.
@@ -153,5 +159,10 @@ async function newTab(command) {
     await send("Input.dispatchMouseEvent", { type: "mouseReleased", ...press })
   }
 
-  return { send, run, until, pointIn, click }
+  const resize = (width, height) => send(
+    "Emulation.setDeviceMetricsOverride",
+    { width, height, deviceScaleFactor: 1, mobile: false },
+  )
+
+  return { send, run, until, pointIn, click, resize }
 }
