@@ -1,8 +1,8 @@
 // The swing's control. The numbered cases are the ticket's.
 import test_tabs { BrowserTab, css, open_blank_tab, open_tab }
 import ../helpers {
-  FakeSpeaker, Reel, Tape, entrances, heard_from, listen, meeting, open_piece, open_trio, pitches,
-  saved_piece, tempos,
+  FakeSpeaker, Reel, Tape, entrances, heard_from, listen, meeting, open_on_phone, open_piece,
+  open_trio, pitches, saved_piece, tempos,
 }
 import ../rules/examples { Example }
 import ../rules/fixtures { crossing, link_before_swing, swung, trio }
@@ -154,6 +154,13 @@ test "the swing is beside the pace, and six twins and the longest figures fit 12
   expect tab.bounding_box("Swing").y.is_near(tab.bounding_box("Pace").y, 2.0)
   expect tab.bounding_box(css(".page")).height <= 800.0
   expect not tab.overflows_horizontally(css("html"))
+}
+
+test "on a phone, the pace's slider fills its row" {
+  set_time_limit(120s)
+  tab = open_on_phone(390)
+  (row, figure) = (tab.bounding_box(css(".pace")), tab.bounding_box(css(".pace output")))
+  expect (figure.x + figure.width).is_near(row.x + row.width, 1.0)
 }
 
 test "on a phone, taps set the swing exactly, and its slider stays put" {

@@ -160,6 +160,7 @@ view PaceSlider() {
   <div class="row end pace">
     <label for="pace">"Pace"</label>
     <Track
+      class="track"
       id="pace"
       current={studio.piece.pace}
       least={room.slowest_pace}
