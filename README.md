@@ -13,7 +13,7 @@ It's written in Stet, whose pages are experimental, and has been tried only in C
 ## Using it
 
 - **Listen.** Press Play or Space. "Hear them meet" starts up to three seconds before the star. Drag across the tangle to move through time.
-- **Draw a walk.** Lead a twin around, or choose one and draw on the floor. It sings as it goes, and Escape gives the walk up. Of twins on one spot, or nearly, the chosen one is in front and takes the press, though one who's clearly nearer still stands before it. There are ready-made walks under the list of twins, each with the same tempo curve for whoever takes it. With a keyboard, Tab to the room: the arrow keys move a cross, Enter begins the walk and adds each corner, and Enter twice or Tab keeps it.
+- **Draw a walk.** Lead a twin around, or choose one and draw on the floor. It sings as it goes, and Escape gives the walk up. A click or a tap on a twin only chooses it, and choosing one never moves the room. Of twins on one spot, or nearly, the chosen one is in front and takes the press, though one who's clearly nearer still stands before it. There are ready-made walks under the list of twins, each with the same tempo curve for whoever takes it. With a keyboard, Tab to the room: the arrow keys move a cross, Enter begins the walk and adds each corner, and Enter twice or Tab keeps it.
 - **Try a tempo.** Quicker and Slower move the whole walk along the slant, by about a tenth of its tempo, and a part that meets a wall slides along it. If any part would have to go beyond the tiny or the huge corner, the press changes nothing, and the page says so.
 - **Write the melody.** Click or sweep across the grid, and click a note to erase it. The arrow keys, Delete and Enter work there too.
 - **Choose where they meet.** Click the star above a note. That note can't be erased while it has the star. When the page loads or a piece is opened, a grid that's too wide to fit scrolls to the star.

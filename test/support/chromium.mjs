@@ -159,10 +159,12 @@ async function newTab(command) {
     await send("Input.dispatchMouseEvent", { type: "mouseReleased", ...press })
   }
 
-  const resize = (width, height) => send(
-    "Emulation.setDeviceMetricsOverride",
-    { width, height, deviceScaleFactor: 1, mobile: false },
-  )
+  // The page hears of a new size with its next frame.
+  async function resize(width, height) {
+    const metrics = { width, height, deviceScaleFactor: 1, mobile: false }
+    await send("Emulation.setDeviceMetricsOverride", metrics)
+    await run(() => new Promise(resolve => requestAnimationFrame(() => setTimeout(resolve))))
+  }
 
   return { send, run, until, pointIn, click, resize }
 }

@@ -4,7 +4,7 @@ import random
 import widgets/toasts
 import ../rules/room { Shift }
 import ../rules/routes { Route }
-import ../rules/twin { Instrument, Register, Twin }
+import ../rules/twin { Instrument, Name, Register, Twin }
 import ../rules/walk { Walk }
 import ../studio
 
@@ -37,7 +37,8 @@ pub view TwinControls() {
         for register in Register.all { <option value={register.name}>{register.label}</option> }
       </select>
       <button
-        class="ghost small end"
+        class="ghost small end remove"
+        data-every-label={Name.all.map(name => "Remove {name.label}").join("\n")}
         disabled={not studio.piece.can_remove_twin()}
         on.click={studio.change(piece => piece.remove_twin(studio.chosen))}
       >

@@ -41,7 +41,7 @@ pub fn press(event: PointerEvent) {
   grip = if held is none { Vector(0.0, 0.0) } else { project(start) - point }
   studio.choose(name)
   studio.begin_drag(:floor, event.id)
-  @pen = Pen { pressed_at: Vector(event.x, event.y), grip, stroke: Stroke(start) }
+  @pen = Pen { pressed_at: on_screen(event), grip, stroke: Stroke(start) }
 }
 
 pub fn move(event: PointerEvent) {
@@ -52,15 +52,16 @@ pub fn move(event: PointerEvent) {
 
   if not studio.is_dragging(:floor, event) { return }
   var moved = @pen else return
-  if not moved.has_moved and moved.pressed_at.distance_to(Vector(event.x, event.y)) < click_slack {
-    return
-  }
+  if not moved.has_moved and moved.pressed_at.distance_to(on_screen(event)) < click_slack { return }
 
   moved.has_moved = true
   moved.stroke.extend(spot_under(in_picture(event) + moved.grip))
   studio.draft_walk(moved.stroke.walk())
   @pen = moved
 }
+
+// Unlike a place in the picture, this doesn't change if the room moves under the pointer.
+fn on_screen(event: PointerEvent) -> Vector { Vector(event.client_x, event.client_y) }
 
 fn in_picture(event: PointerEvent) -> Vector {
   Vector(event.x, event.y) * (perspective.width / event.width)

@@ -5,12 +5,18 @@ p { margin: 0; color: var(--muted-foreground); font-size: 14px; line-height: 1.4
 p span { color: var(--gold) }
 p b { color: var(--twin) }
 
+.words { position: relative; display: grid }
+.welcome { grid-area: 1 / 1 }
+.unseen { visibility: hidden }
+
 /* The cross and its help are only for someone who has come to the room by the keyboard. */
 .keys { position: absolute; inset: 0; pointer-events: none }
 .cross { stroke: #fff; stroke-width: 3; stroke-linecap: round; pointer-events: none }
-.stage:not(:focus-within) :is(.cross, #key-help), .stage:focus-within .welcome { display: none }
+#key-help { position: absolute; top: 0; pointer-events: none }
+.stage:not(:focus-within) :is(.cross, #key-help) { display: none }
+.stage:focus-within .welcome { visibility: hidden }
 
 /* A large room has space for the words above its low corner. */
 @container (min-width: 660px) {
-  p { position: absolute; top: 2px; pointer-events: none }
+  .words { position: absolute; inset: 2px 0 auto; pointer-events: none }
 }

@@ -1,4 +1,5 @@
 // The room with the twins in it, and their walks on its floor.
+import ../rules/twin { Name }
 import ../studio
 import ../svg
 import ./drawing
@@ -12,20 +13,7 @@ pub view Stage() {
   live chosen = studio.chosen_twin.name
 
   <section class="stage" aria-label="The room" style.--glow="{walkers.meeting_glow * 100.0}%">
-    <p class="welcome">
-      "One melody, many speeds, and they all meet on the " <span>"★"</span> ". "
-      <br/>
-      "Lead a twin around, or draw "
-      <b class="twin-{@chosen.name}">"{@chosen.label}’s"</b>
-      " walk on the floor."
-    </p>
-    <p id="key-help">
-      "The arrows move the cross. Enter begins "
-      <b class="twin-{@chosen.name}">"{@chosen.label}’s"</b>
-      " walk there. "
-      <br/>
-      "Enter then adds a corner, and Enter twice ends it."
-    </p>
+    <Words chosen={@chosen}/>
     <svg
       id="room"
       viewBox="0 0 {perspective.width} {perspective.height}"
@@ -66,4 +54,27 @@ pub view Stage() {
       on.blur={plotting.finish()}
     ></div>
   </section>
+}
+
+// These take the same space whoever is chosen, or the room would move under the press that chooses.
+// So the welcome is laid out for every name, and only one is shown.
+view Words(chosen: Name) {
+  <div class="words">
+    for name in Name.all {
+      <p class="welcome" class.unseen={name != chosen}>
+        "One melody, many speeds, and they all meet on the " <span>"★"</span> ". "
+        <br/>
+        "Lead a twin around, or draw "
+        <b class="twin-{name.name}">"{name.label}’s"</b>
+        " walk on the floor."
+      </p>
+    }
+    <p id="key-help">
+      "The arrows move the cross. Enter begins "
+      <b class="twin-{chosen.name}">"{chosen.label}’s"</b>
+      " walk there. "
+      <br/>
+      "Enter then adds a corner, and Enter twice ends it."
+    </p>
+  </div>
 }
