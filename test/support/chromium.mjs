@@ -153,8 +153,8 @@ async function newTab(command) {
     return { x: box.x + box.width * across, y: box.y + box.height * down }
   }
 
-  async function click(selector) {
-    const press = { ...(await pointIn(selector)), button: "left", clickCount: 1 }
+  async function click(selector, across = 0.5) {
+    const press = { ...(await pointIn(selector, across)), button: "left", clickCount: 1 }
     await send("Input.dispatchMouseEvent", { type: "mousePressed", ...press })
     await send("Input.dispatchMouseEvent", { type: "mouseReleased", ...press })
   }
