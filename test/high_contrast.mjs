@@ -3,7 +3,7 @@
 import assert from "node:assert/strict"
 import { test } from "node:test"
 import { withTrio } from "./support/chromium.mjs"
-import { contrast, contrastWithin, takePicture } from "./support/pictures.mjs"
+import { contrast, contrastBetween, contrastWithin, takePicture } from "./support/pictures.mjs"
 
 // These are the least contrasts that WCAG allows. The grid's shading lies under notes, so has less.
 const [forWords, forMarks, forShading] = [4.5, 3, 1.5]
@@ -76,5 +76,61 @@ for (const scheme of ["light", "dark"]) {
       const [entrance] = await boxes(tab, ".twin-ada .entrance b")
       check("Ada's entrance", contrastWithin(picture, entrance), forWords)
       assert.equal([...new Set(faint)].join(", "), "")
+    }))
+}
+
+// This runs in the page. It gives each run of words that's drawn, but for a disabled button's.
+function allWords() {
+  const walker = document.createTreeWalker(document.body, NodeFilter.SHOW_TEXT)
+  const words = []
+  while (walker.nextNode()) {
+    const { data, parentElement } = walker.currentNode
+    if (!/\w/.test(data) || parentElement.closest(".sr-only, :disabled, option")) continue
+    if (!parentElement.checkVisibility({ visibilityProperty: true })) continue
+    const range = new Range()
+    range.selectNode(walker.currentNode)
+    words.push({ text: data, ...range.getBoundingClientRect().toJSON() })
+  }
+
+  return words
+}
+
+const marks = [
+  ".note", ".place", ".stars input", ".playhead", ".knot", ".thread polyline", ".beat",
+  ".member polyline", ".member polygon", "button:enabled:not(.member) svg", ".walker:not(.silent)",
+  ".trail .star", ".trail.chosen polyline", "[type=range]",
+]
+
+for (const scheme of ["light", "dark"]) {
+  test(`in a ${scheme} theme, every word and every mark stands out from what's behind it`, () =>
+    inTheme(scheme, async tab => {
+      // The sixth twin is the palest. Each is given a ready-made walk in place of its random one.
+      for (const route of [1, 2]) {
+        await tab.click(".cast header button")
+        await tab.click(`.controls button:not(.ghost):nth-child(${route})`)
+      }
+
+      await tab.click("#tangle", 0.5)
+      const picture = await takePicture(tab)
+      const faint = (await tab.run(allWords))
+        .filter(word => contrastWithin(picture, word) < forWords)
+        .map(word => word.text)
+
+      const setOpacity = (selector, opacity) => {
+        for (const mark of document.querySelectorAll(selector)) {
+          Object.assign(mark.style, { opacity, transition: "none" })
+        }
+      }
+
+      for (const selector of marks) {
+        const found = await boxes(tab, selector)
+        assert(found.length > 0, `there's no ${selector}`)
+        await tab.run(setOpacity, selector, "0")
+        const without = await takePicture(tab)
+        await tab.run(setOpacity, selector, "")
+        if (found.some(box => contrastBetween(picture, without, box) < forMarks)) faint.push(selector)
+      }
+
+      assert.equal(faint.join(", "), "")
     }))
 }

@@ -26,12 +26,23 @@ const linear = byte => byte <= 10 ? byte / 255 / 12.92 : ((byte / 255 + 0.055) /
 
 export const contrast = (one, other) => (Math.max(one, other) + 0.05) / (Math.min(one, other) + 0.05)
 
-// The contrast between the lightest and the darkest of a box's pixels.
-export function contrastWithin(picture, { left, top, right, bottom }) {
-  const shades = []
+function pixelsOf({ left, top, right, bottom }) {
+  const pixels = []
   for (let y = Math.ceil(top); y < bottom - 1; y++) {
-    for (let x = Math.ceil(left); x < right - 1; x++) shades.push(picture(x, y))
+    for (let x = Math.ceil(left); x < right - 1; x++) pixels.push([x, y])
   }
 
+  return pixels
+}
+
+// The contrast between the lightest and the darkest of a box's pixels.
+export function contrastWithin(picture, box) {
+  const shades = pixelsOf(box).map(([x, y]) => picture(x, y))
   return contrast(Math.min(...shades), Math.max(...shades))
+}
+
+// The most that a pixel of the box, or just outside it, differs between two pictures.
+export function contrastBetween(one, other, { left, top, right, bottom }) {
+  return pixelsOf({ left: left - 2, top: top - 2, right: right + 3, bottom: bottom + 3 })
+    .reduce((most, [x, y]) => Math.max(most, contrast(one(x, y), other(x, y))), 1)
 }
