@@ -31,6 +31,8 @@ The **swing** is 0 to 50%. A note on an off-beat, which is step 2, 4, 6 and so o
 
 A change to the timing, the swing included, begins the pass again, since carrying on would make twins skip or repeat notes. So does giving up a half-drawn walk, if it had changed the timing. Under a passage that fills the melody it can't, and the pass just waits while you draw. New notes and instruments are heard without starting over, within about two seconds, even in a hidden tab. So when a note is written or erased during a pass, twins who have passed that step take up the change on the next pass.
 
+With a contrast theme on, the controls and words take its colors. The room, the grid, the tangle and the tempo curves keep their own, on a dark ground, and the grid's lines and the passage's shading are stronger.
+
 A swipe that scrolls the page does nothing else, wherever it begins. So a finger writes a note as it's lifted, and moves the playhead once it's lifted or has gone sideways. A slider's thumb comes to the finger at once, but goes back if the page scrolls or the touch is interrupted. In the room, a finger draws and never scrolls.
 
 A phone allows no sound until a finger has first been lifted, so a twin who's led by the very first touch sings only then.

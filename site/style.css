@@ -29,7 +29,10 @@ html, body, .page { background: var(--night) }
 
 .toolbar { --gap: 2px; margin-left: auto }
 .play { min-width: 6.4em }
-.transport [aria-pressed="true"] svg { color: var(--gold) }
+
+@media not (forced-colors: active) {
+  .transport [aria-pressed="true"] svg { color: var(--gold) }
+}
 
 h1 { margin: 0; font-size: 26px; font-weight: 400; white-space: nowrap }
 h1 em { display: inline-block; color: var(--gold); rotate: -6deg }

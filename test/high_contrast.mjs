@@ -95,8 +95,9 @@ function allWords() {
   return words
 }
 
+// A twin's light covers the note that it's on, so those are hidden together.
 const marks = [
-  ".note", ".place", ".stars input", ".playhead", ".knot", ".thread polyline", ".beat",
+  ".note, .place", ".place", ".stars input", ".playhead", ".knot", ".thread polyline", ".beat",
   ".member polyline", ".member polygon", "button:enabled:not(.member) svg", ".walker:not(.silent)",
   ".trail .star", ".trail.chosen polyline", "[type=range]",
 ]

@@ -33,3 +33,10 @@ polygon { fill: var(--gold) }
   li { min-height: 46px }
   strong, .member svg { grid-row: span 2 }
 }
+
+/* The look has the chosen row keep its own colors, so it has to ask for the theme's. */
+@media (forced-colors: active) {
+  .member[aria-pressed="true"] { background: Highlight; color: HighlightText; box-shadow: none }
+  .member[aria-pressed="true"] :is(strong, span, b) { color: inherit }
+  .member svg { forced-color-adjust: none; border-radius: 4px; background: var(--night) }
+}

@@ -41,14 +41,17 @@
 .stars input:checked::after { scale: 1.9 }
 
 #grid {
+  --bar-line: #ffffff30;
+  --step-line: #ffffff0d;
+  --row-line: #ffffff0d;
   position: relative;
   grid-template-rows: repeat(12, minmax(0, 1fr));
   height: var(--grid-height);
   outline-offset: -2px;
   background:
-    linear-gradient(90deg, #ffffff30 1px, transparent 0) 0 0 / calc(800% / var(--steps)) 100%,
-    linear-gradient(90deg, #ffffff0d 1px, transparent 0) 0 0 / calc(100% / var(--steps)) 100%,
-    linear-gradient(#ffffff0d 1px, transparent 0) 0 0 / 100% calc(100% / 12),
+    linear-gradient(90deg, var(--bar-line) 1px, transparent 0) 0 0 / calc(800% / var(--steps)) 100%,
+    linear-gradient(90deg, var(--step-line) 1px, transparent 0) 0 0 / calc(100% / var(--steps)) 100%,
+    linear-gradient(var(--row-line) 1px, transparent 0) 0 0 / 100% calc(100% / 12),
     var(--night);
   cursor: pointer;
   touch-action: manipulation;
@@ -73,4 +76,11 @@
 
 @media (pointer: coarse) {
   .roll { --star-row: 32px; --grid-height: 288px; --narrowest-step: 24px }
+}
+
+/* A contrast theme would wipe out the backgrounds that the grid is drawn with. */
+@media (forced-colors: active) {
+  #grid { --bar-line: #fff; --step-line: #ffffff30; --row-line: #ffffff66; forced-color-adjust: none }
+  .together, .meeting { background: #ffd76a40 }
+  #grid:focus-visible .cursor { outline: 2px solid #fff; outline-offset: -2px }
 }

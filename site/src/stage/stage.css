@@ -20,3 +20,7 @@ p b { color: var(--twin) }
 @container (min-width: 660px) {
   .words { position: absolute; inset: 2px 0 auto; pointer-events: none }
 }
+
+@media (forced-colors: active) {
+  .stage { forced-color-adjust: none; background: var(--night); box-shadow: 0 0 0 4px var(--night) }
+}

@@ -26,3 +26,8 @@ footer b { color: var(--gold); white-space: nowrap }
   footer p, .swing, .pace { flex-basis: 100%; max-width: none }
   .pace .track { flex: 1 }
 }
+
+@media (forced-colors: active) {
+  svg { forced-color-adjust: none; background: var(--night); box-shadow: 0 0 0 4px var(--night) }
+  .together { opacity: 0.25 }
+}
