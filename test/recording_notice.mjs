@@ -3,6 +3,7 @@
 import assert from "node:assert/strict"
 import { test } from "node:test"
 import { standingAt, withPiece, withTrio } from "./support/chromium.mjs"
+import { downloadSound } from "./support/downloads.mjs"
 
 const recording = "Recording one pass…"
 const failure = "The sound couldn't be recorded."
@@ -34,13 +35,6 @@ function watchNotices() {
     story.push("a file")
     return createObjectURL(file)
   }
-}
-
-async function downloadSound(tab) {
-  await tab.send("Page.setDownloadBehavior", { behavior: "deny" })
-  await tab.click("[aria-label=Share]")
-  await tab.until(() => document.querySelector("[role=menuitem]")?.checkVisibility())
-  await tab.click("[role=menuitem]:nth-of-type(2)")
 }
 
 async function expectStory(tab, expected) {
