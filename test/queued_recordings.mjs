@@ -25,11 +25,15 @@ function holdRecordings() {
   }
 }
 
-async function open(tab, title) {
-  await pick(tab, "Pieces", `[aria-label='${title}']`)
+async function replace(tab) {
   if (await tab.run(() => document.querySelector("dialog") != null)) {
     await tab.click("dialog button:last-of-type")
   }
+}
+
+async function open(tab, title) {
+  await pick(tab, "Pieces", `[aria-label='${title}']`)
+  await replace(tab)
 }
 
 const setPace = (tab, pace) => tab.click("#pace", { 50: 0.01, 180: 0.99 }[pace])
@@ -64,4 +68,72 @@ test("files of two pieces come in order, though a third has been opened", () =>
     await open(tab, "Empty room")
     assert.deepEqual(await awaitFiles(tab), ["22.45", "18.83"])
     assert.equal(await tab.run(() => document.querySelectorAll(".note").length), 1)
+  }))
+
+// Every kind of change, each of which is heard. The link is to the piece as it was at first.
+const changes = {
+  pace: tab => tab.click("#pace", 0.8),
+  swing: tab => tab.click("#swing", 0.9),
+  passage: tab => tab.click("#passage-length"),
+  note: tab => tab.click("#grid", 0.3),
+  walk: tab => tab.click(".controls button:not(.ghost)"),
+  twin: tab => tab.click(".controls .remove"),
+  undo: tab => tab.click("[aria-label=Undo]"),
+  example: tab => open(tab, "Empty room"),
+  link: async tab => {
+    await tab.run(() => { location.href = link })
+    await tab.until(() => document.querySelector("dialog") != null || location.hash == "")
+    await replace(tab)
+    await tab.until(() => location.hash == "")
+  },
+}
+
+// This runs in the page. It gives how loud each tenth of a second of each file is.
+const loudness = () => Promise.all(files.map(async ({ blob }) => {
+  const samples = new Int16Array(await blob.slice(44).arrayBuffer())
+  return Array.from({ length: samples.length / 8820 }, (_, i) =>
+    samples.slice(8820 * i, 8820 * (i + 1)).reduce((sum, it) => sum + Math.abs(it), 0) / 8820)
+}))
+
+// Asks for a file before each change, and calls `afterAsking` in between.
+const session = (names, afterAsking) => withTrio(holdRecordings, async tab => {
+  await tab.run(() => { navigator.clipboard.writeText = async text => { window.link = text } })
+  await pick(tab, "Share", ":first-of-type")
+  for (const name of names) {
+    await downloadSound(tab)
+    await afterAsking(tab)
+    await changes[name](tab)
+  }
+
+  await awaitFiles(tab)
+  return tab.run(loudness)
+})
+
+for (const names of [
+  ["pace", "note", "twin", "undo", "passage", "link", "swing", "walk", "example", "pace"],
+  ["example", "link", "walk", "swing", "undo", "twin", "note", "pace", "link"],
+]) {
+  test(`each file is the same as if it had been waited for, through ${names.join(", ")}`, async () => {
+    const patient = await session(names, awaitFiles)
+    const hurried = await session(names, () => {})
+    const isSame = (one, other) =>
+      one.length == other.length && one.every((level, i) => Math.abs(level - other[i]) < 1)
+    assert.equal(hurried.length, names.length)
+    assert.deepEqual(hurried.map((file, i) => isSame(file, patient[i])), names.map(() => true))
+  })
+}
+
+test("Space presses the notice's button once F8 has reached it, and the file still comes", () =>
+  withTrio(holdRecordings, async tab => {
+    await downloadSound(tab)
+    await tab.until(() => isNoticeUp())
+    for (const [key, windowsVirtualKeyCode] of [["F8", 119], [" ", 32]]) {
+      for (const type of ["keyDown", "keyUp"]) {
+        await tab.send("Input.dispatchKeyEvent", { type, key, windowsVirtualKeyCode })
+      }
+    }
+
+    await tab.until(() => !isNoticeUp())
+    await tab.run(() => letRecord())
+    await tab.until(() => files.length == 1)
   }))
