@@ -19,7 +19,7 @@ It's written in Stet, whose pages are experimental, and has been tried only in C
 - **Choose where they meet.** Click the star above a note. That note can't be erased while it has the star. When the page loads or a piece is opened, a grid that's too wide to fit scrolls to the star.
 - **Hold them together.** Give the passage a length, and every twin takes that many eighths at one tempo, beginning with the star. Each of its three settings has a slider, which takes effect when it's let go, and buttons that move it by one. A drag or a press is one step of Undo. The grid and the tangle shade the passage. The room shows its line in gold, each drawn walk as a solid line, and each twin's way between the two as a dotted one.
 - **Let it swing.** Swing is beside the pace, under the tangle. Like the passage's settings, it has a slider and buttons that move it by one, and a drag or a press is one step of Undo. The tangle's ticks, the grid's lights, and the room's footprints, stars and ripples go with the sound. The grid's columns stay even.
-- **Keep it.** The browser remembers one piece, even through a crash, and all its tabs share that. Undo lasts until you leave the page or make a change in another tab. Share gives a link, a WAV file or a MIDI file, and Pieces has five examples and an empty room. A WAV file can take several seconds, so a notice stays up until it's handed over, and another says if the recording fails.
+- **Keep it.** The browser remembers one piece, even through a crash, and all its tabs share that. Undo lasts until you leave the page or make a change in another tab. Share gives a link, a WAV file or a MIDI file, and Pieces has five examples and an empty room. A file holds the piece as it was when you asked for it, whatever you change or open afterward. A WAV file can take several seconds, so they come in the order that you asked for them, and a notice stays up until the last is handed over. Another says if a recording fails. A MIDI file comes at once, and a WAV file that hasn't come is lost if you leave or reload the page.
 
 Once you've pressed a button or chosen from a menu by mouse or finger, **Space** plays or pauses, and does nothing else. A button that you've reached by the keys is pressed by Space or Enter, as often as you like, until you next click or tap. An open menu or question keeps its own keys.
 

@@ -40,6 +40,8 @@ task open_link {
     toasts.show("That link is damaged. It may have been cut short.", kind: :error)
   }
 
-  // Otherwise a reload would open the link again, over any changes.
-  router.replace("?")
+  // Otherwise a reload would open the link again, over any changes. Not even a "?" is left, or the
+  // next link would load the page afresh, and lose any file that's being recorded.
+  path = router.url.cut('#').0.cut('?').0
+  router.replace(Href.on_this_site(path) else "?")  // A path such as "//" can't be an Href.
 }

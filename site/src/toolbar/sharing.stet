@@ -5,6 +5,7 @@ import tasks
 import widgets/toasts
 import ../formats/link
 import ../formats/midi
+import ../rules/piece { Piece }
 import ../sound/recording
 import ../studio
 
@@ -23,11 +24,11 @@ pub fn download_midi() {
   Files.download(File([Uint8Array(midi.encode(studio.piece))], "twins.mid", type: "audio/midi"))
 }
 
-pub action download_sound() {
+// It's given the piece, since the one in the room may have changed by the time its turn comes.
+pub action download_sound(piece: Piece) {
   queue if running
 
   // The browser may throw, as when it's short of memory, and that's a panic.
-  piece = copy studio.piece
   file = await tasks.isolated(() => await recording.record(piece)) catch _ {
     return toasts.show("The sound couldn't be recorded.", kind: :error, duration: 0s)
   }

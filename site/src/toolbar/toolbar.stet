@@ -40,7 +40,9 @@ pub view Toolbar() {
         <Icon name={icons.share}/><span class="wide-only">"Share"</span>
       }
       <menus.MenuItem on.click={sharing.copy_link()}>"Copy a link"</menus.MenuItem>
-      <menus.MenuItem on.click={sharing.download_sound()}>"Download as sound"</menus.MenuItem>
+      <menus.MenuItem on.click={sharing.download_sound(studio.piece)}>
+        "Download as sound"
+      </menus.MenuItem>
       <menus.MenuItem on.click={sharing.download_midi()}>"Download as MIDI"</menus.MenuItem>
     </menus.Menu>
   </div>
