@@ -1,5 +1,6 @@
 import browser
 import icons { Icon }
+import ./pointer { Press }
 
 // A whole number from `least` to `most`, which is only set when the slider is let go. A slider may
 // have fewer pixels than values, so the buttons, `less` and `more`, are there to set it exactly.
@@ -51,9 +52,9 @@ pub view Slider(
 
 // The part that slides. `held_at` is where its thumb is while it's being held.
 pub view Track(current: Int, least: Int, most: Int, edit held_at: Int?, on.set: Int, ...input) {
-  // The browser moves the thumb to a finger as it lands. If it then takes that finger for a scroll,
-  // it cancels the pointer, but may go on moving the thumb until the touch ends.
-  var is_given_up = false
+  // The browser moves the thumb to a finger as it lands. Even if it then takes that finger for a
+  // scroll, it may go on moving the thumb until the touch ends.
+  var press = Press.released
   live shown = @held_at else current
 
   task follow_current {
@@ -67,15 +68,20 @@ pub view Track(current: Int, least: Int, most: Int, edit held_at: Int?, on.set: 
     min={least}
     max={most}
     value={@shown}
-    on.input={if @is_given_up { put_back(event.handle, current) } else { @held_at = value }}
+    on.input={if @press is :scrolling { put_back(event.handle, current) } else { @held_at = value }}
     on.change={on.set(value)}
-    on.pointerdown={@is_given_up = false}
+    on.pointerdown={@press = :waiting(event)}
+    on.mousedown={@press = :dragging}
+    on.pointermove={
+      @press.follow(event)
+      if @press is :scrolling { @held_at = none }
+    }
     on.pointercancel={
-      @is_given_up = true
+      @press = :scrolling
       @held_at = none
     }
-    on.touchend={@is_given_up = false}
-    on.touchcancel={@is_given_up = false}
+    on.touchend={@press = :released}
+    on.touchcancel={@press = :released}
     ...
   />
 }

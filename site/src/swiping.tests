@@ -56,6 +56,17 @@ test "a drag along a slider sets it, and so does a tap on its track, each as one
   expect readings(tab) == untouched and tab.is_disabled("Undo")
 }
 
+test "a drag that sets off along a slider may then stray up the page" {
+  set_time_limit(120s)
+  tab = open_on_phone(390)
+  tab.finger_down("Swing", 8.0, 8.0)
+  tab.finger_move("Swing", 40.0, 8.0)
+  held = readings(tab)
+  tab.finger_move("Swing", 40.0, -100.0)
+  tab.finger_up()
+  expect held != untouched and readings(tab) == held and tab.is_enabled("Undo")
+}
+
 test "a slider whose touch is interrupted goes back, and can still be set" {
   set_time_limit(120s)
   tab = open_on_phone(390)

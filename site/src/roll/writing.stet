@@ -1,6 +1,7 @@
 // Writing the melody, with a pointer or with the keys.
 import widgets/toasts
 import ../player
+import ../pointer { Press }
 import ../rules/melody { degree_count }
 import ../rules/room { second }
 import ../studio
@@ -13,19 +14,18 @@ data Pen { cell: Cell, will_erase: Bool = false }
 
 var pen = Pen { cell: Cell { step: 0, degree: 0 } }
 
-// A finger may have come to scroll, so its press waits until it's lifted. A pointer that can't
-// scroll sends a `mousedown` straight after its press, and that ends the wait.
-var waiting: PointerEvent? = none
+// The grid scrolls sideways too, so a finger writes only if it's lifted while this is `:waiting`.
+var last_press = Press.released
 
 // The step that the keys work on, which is the last one that was touched.
 pub live cursor = min(@pen.cell.step, studio.piece.melody.steps.size - 1)
 
 pub fn press(event: PointerEvent) {
-  if studio.may_drag(event) { @waiting = event }
+  if studio.may_drag(event) { @last_press = :waiting(event) }
 }
 
 pub fn accept_press() {
-  event = @waiting.take() else return
+  :waiting(event) = replace(edit @last_press, :released) else return
   if not studio.may_drag(event) { return }
   studio.begin_drag(:melody, event.id)
   pressed = cell_under(event)
@@ -38,20 +38,21 @@ pub fn accept_press() {
 }
 
 pub fn move(event: PointerEvent) {
+  @last_press.follow(event)
   if studio.is_dragging(:melody, event) and cell_under(event) != @pen.cell {
     write_to(cell_under(event))
   }
 }
 
 pub fn release(event: PointerEvent) {
-  if @waiting?.id == event.id { accept_press() }
+  if @last_press is :waiting(from) and from.id == event.id { accept_press() }
   if not studio.is_dragging(:melody, event) { return }
   studio.finish_drag()
   if @pen.will_erase { erase() }
 }
 
 pub fn cancel(event: PointerEvent) {
-  if @waiting?.id == event.id { @waiting = none }
+  @last_press = :released
   if studio.is_dragging(:melody, event) { studio.cancel_drag() }
 }
 

@@ -1,6 +1,6 @@
 // The whole pass at a glance, with a playhead to drag.
 import ../player
-import ../pointer
+import ../pointer { Press }
 import ../rules/room { in_seconds, second }
 import ../rules/score { Part }
 import ../rules/swing { most_swing }
@@ -11,9 +11,6 @@ import ../svg
 import ./chart { Chart }
 
 const key_stride = second / 4
-
-// A browser has decided whether to scroll before a finger has gone this many pixels.
-const scroll_slack = 20.0
 
 var window_width = Window.size().0
 
@@ -61,25 +58,17 @@ pub view Tangle() {
   </section>
 }
 
-type Hold = released | waiting(from: PointerEvent) | scrubbing
-
-fn is_sideways(from: PointerEvent, to: PointerEvent) -> Bool {
-  (to.client_x - from.client_x).abs() > max((to.client_y - from.client_y).abs(), scroll_slack)
-}
-
 view Timeline() {
-  // A finger may have come to scroll, so its press waits until it has gone sideways or is lifted.
-  // A pointer that can't scroll sends a `mousedown` straight after its press.
-  var hold: Hold = :released
+  var press = Press.released
 
   fn seek(event: PointerEvent) {
     player.seek(@layout.time_at(event.x * @layout.width / event.width))
   }
 
   fn scrub(event: PointerEvent) {
-    if not pointer.is_down(event) { @hold = :released }
-    if @hold is :waiting(from) and is_sideways(from, event) { @hold = :scrubbing }
-    if @hold is :scrubbing { seek(event) }
+    if not pointer.is_down(event) { @press = :released }
+    @press.follow(event)
+    if @press is :dragging { seek(event) }
   }
 
   <svg
@@ -91,18 +80,18 @@ view Timeline() {
     aria-valuemin="0"
     aria-valuemax={room.seconds(@layout.length).round_to(1)}
     aria-valuenow={room.seconds(player.position).round_to(1)}
-    on.pointerdown={@hold = if event.button == 0 { :waiting(event) } else { :released }}
+    on.pointerdown={@press = if event.button == 0 { :waiting(event) } else { :released }}
     on.mousedown={
-      :waiting(from) = @hold else return
-      @hold = :scrubbing
+      :waiting(from) = @press else return
+      @press = :dragging
       seek(from)
     }
     on.pointermove={scrub(event)}
     on.pointerup={
-      if @hold is :waiting(_) { seek(event) }
-      @hold = :released
+      if @press is :waiting(_) { seek(event) }
+      @press = :released
     }
-    on.pointercancel={@hold = :released}
+    on.pointercancel={@press = :released}
     on.keydown.left.prevent={player.seek(player.position - key_stride)}
     on.keydown.right.prevent={player.seek(player.position + key_stride)}
   >
