@@ -139,15 +139,33 @@ Each of those steps is an eighth at the passage's tempo. A step of the ease is t
 
 **The passage** makes no difference to this. Writing or erasing a note in it changes no timing, since it counts rests as well as notes.
 
+### A swipe that scrolls the page does nothing else
+
+**Only tested,** with an emulated finger, from every control in the panels and in the bar that holds Play. The piece, Undo and the pass go on as they were.
+
+### Choosing a twin, or pressing Space to listen, never changes the piece
+
+**Proved.** Choosing a twin saves no change, and nor does playing or pausing (studio.stet, player.stet), or a press in the room until it's let go (drawing.stet).
+
+**Only tested:** that Space does nothing else, that a press which moves less than 6 px isn't taken for a drag, and that the room stays put, from 320 to 1400 px in three fonts.
+
+A walk that's half drawn by the keys ends when you choose a twin. A press in the room gives it up, and going to the list keeps it, as Tab does.
+
+### A file holds the piece as it was when you asked for it
+
+**Proved.** A recording is made from the piece that was handed over with the request, however long it waits its turn (sharing.stet).
+
+**Only tested:** that the menu hands over the piece that's in the room, that the files come in order, and that the notice stays until the last.
+
 ### The rest
 
 A link or a saved piece is checked as it's read, and refused if it would break a rule of the melody, the walks or the twins, or if the swing or a setting of the passage is out of range. The page then says so. A link has no checksum, so damage that spells another piece opens that one. Undo, saving and links are only tested, as is that older links and saved pieces open with no passage and no swing.
 
-The scripts in test/ run the built page in Chromium. live_sound.mjs listens to its samples through Play, Pause and Rewind, and first_touch.mjs touches it while the browser is still holding sound back. lost_release.mjs lets go of the mouse without telling the page, and crash.mjs kills the browser after a change. recording_notice.mjs records the longest piece, and makes other recordings stall and fail. None has a real phone or loudspeaker, and the instruments were balanced by measurement and not by ear.
+The scripts in test/ run the built page in Chromium. live_sound.mjs listens to its samples through Play, Pause and Rewind, and first_touch.mjs touches it while the browser is still holding sound back. lost_release.mjs lets go of the mouse without telling the page, and crash.mjs kills the browser after a change. recording_notice.mjs records the longest piece, and makes other recordings stall and fail, and queued_recordings.mjs changes the piece while they wait. quick_swipes.mjs flicks faster than the page can hear, steady_room.mjs chooses each twin at each width, and high_contrast.mjs measures pictures of the page in both contrast themes. None has a real phone or loudspeaker, and the instruments were balanced by measurement and not by ear.
 
 ## The code
 
-In site/src, studio.stet holds the piece and its history, and player.stet plays it. The five panels are stage/, cast/, passage/, roll/ and tangle/, with toolbar/ above them, and slider.stet is the control that the passage and the swing share. sound/ has the synthesizer, and formats/ writes links and files.
+In site/src, studio.stet holds the piece and its history, and player.stet plays it. The five panels are stage/, cast/, passage/, roll/ and tangle/, with toolbar/ above them, and slider.stet is the control that the passage, the swing and the pace share. pointer.stet tells a drag from a scroll, and keys.stet decides what Space does. sound/ has the synthesizer, and formats/ writes links and files.
 
 It uses Stet's look, icons, menus, dialog, toasts, tooltips, shortcuts and undo. It leaves out four parts that might have fitted:
 

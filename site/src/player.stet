@@ -46,6 +46,8 @@ pub fn pause() {
 }
 
 pub fn toggle() {
+  claim never uses Storage.set
+
   if @is_playing { pause() } else { play() }
 }
 

@@ -28,6 +28,8 @@ pub fn download_midi() {
 pub action download_sound(piece: Piece) {
   queue if running
 
+  claim before recording.record(recorded) { recorded == piece }
+
   // The browser may throw, as when it's short of memory, and that's a panic.
   file = await tasks.isolated(() => await recording.record(piece)) catch _ {
     return toasts.show("The sound couldn't be recorded.", kind: :error, duration: 0s)
