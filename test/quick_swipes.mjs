@@ -15,6 +15,13 @@ const look = () => ({
   canUndo: !document.querySelector("[aria-label=Undo]").disabled,
 })
 
+// This runs in the page, which may coast for a while after a flick.
+async function isAtRest() {
+  const top = scrollY
+  await new Promise(resolve => setTimeout(resolve, 200))
+  return scrollY == top
+}
+
 // Sends the whole touch at once, and waits until the page has heard its end.
 async function flick(tab, from, across, down) {
   const touch = (type, part) => tab.send("Input.dispatchTouchEvent", {
@@ -23,7 +30,7 @@ async function flick(tab, from, across, down) {
   })
 
   await tab.run(() => {
-    window.ended = new Promise(resolve => addEventListener("touchend", () => setTimeout(resolve, 200)))
+    window.ended = new Promise(resolve => addEventListener("touchend", () => resolve()))
   })
   await Promise.all([touch("touchStart", 0), touch("touchMove", 0.5), touch("touchMove", 1), touch("touchEnd")])
   await tab.run(() => ended)
@@ -41,6 +48,7 @@ for (const selector of [...sliders, "#tangle", "#grid"]) {
         const { x, y } = await tab.pointIn(selector, 0.7)
         await flick(tab, { x: Math.round(x), y: Math.round(y) }, across, down)
         await tab.until(it => scrollY < it, top)
+        await tab.until(isAtRest)
         assert.deepEqual(await tab.run(look), before)
       }
     }))

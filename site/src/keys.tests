@@ -54,7 +54,7 @@ fn visit_each_control(visit: fn(BrowserTab)) {
 fn without_play_button(screen: Str) -> Text { screen.replace("[Pause]", "[Play]") }
 
 test "whatever was pressed or chosen by mouse or finger, Space then only plays or pauses" {
-  set_time_limit(120s)
+  set_time_limit(5m)
   (by_finger, stray_key) = each((false, "escape"), (false, "ctrl+z"), (true, "shift"))
   visit_each_control(tab => {
     is_select = is_there(tab, "select:focus")

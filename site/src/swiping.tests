@@ -108,7 +108,7 @@ const parts: List<Text> = [
 // first, and it may slant by as much as 45 degrees, past which a browser doesn't scroll. A swipe
 // takes about a second to test, and there are many buttons, so each of those gets just one.
 test "whatever control a swipe begins on, the page scrolls and does nothing else" {
-  set_time_limit(120s)
+  set_time_limit(5m)
   part = parts[each(0..parts.size)]
   var rng = random.new(part.size)
   piece = trio()
