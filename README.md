@@ -163,6 +163,16 @@ A link or a saved piece is checked as it's read, and refused if it would break a
 
 The scripts in test/ run the built page in Chromium. live_sound.mjs listens to its samples through Play, Pause and Rewind, and first_touch.mjs touches it while the browser is still holding sound back. lost_release.mjs lets go of the mouse without telling the page, and crash.mjs kills the browser after a change. recording_notice.mjs records the longest piece, and makes other recordings stall and fail, and queued_recordings.mjs changes the piece while they wait. quick_swipes.mjs flicks faster than the page can hear, steady_room.mjs chooses each twin at each width, and high_contrast.mjs measures pictures of the page in both contrast themes. None has a real phone or loudspeaker, and the instruments were balanced by measurement and not by ear.
 
+## Known limits
+
+- A link that's opened first thing after a crash is dropped, and has to be opened again.
+- Cancel on "Replace your piece?" takes the link out of the address.
+- Undo keeps 1,000 steps.
+- A swipe anywhere on the room's picture draws, so a phone on its side is hard to scroll.
+- A mouse drag skips some paces, which need the arrow keys.
+- A click on the grid gives up a walk that's being drawn by keys.
+- Space reopens a list that was opened by the keys and picked from by mouse.
+
 ## The code
 
 In site/src, studio.stet holds the piece and its history, and player.stet plays it. The five panels are stage/, cast/, passage/, roll/ and tangle/, with toolbar/ above them, and slider.stet is the control that the passage, the swing and the pace share. pointer.stet tells a drag from a scroll, and keys.stet decides what Space does. sound/ has the synthesizer, and formats/ writes links and files.
