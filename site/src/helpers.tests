@@ -72,6 +72,21 @@ pub fn open_on_phone(width: Int) -> BrowserTab {
   tab
 }
 
+pub fn open_example(tab: BrowserTab, title: Str) {
+  tab.click("Pieces")
+  tab.click(title)
+}
+
+// Steps count from 1, and degrees from 0 at the bottom.
+pub fn point_at_cell(tab: BrowserTab, step: Int, degree: Int, step_count: Int) {
+  grid = tab.bounding_box(css("#grid"))
+  tab.point_at(
+    css("#grid"),
+    grid.width * (F64(step) - 0.5) / F64(step_count),
+    grid.height * (11.5 - F64(degree)) / 12.0,
+  )
+}
+
 pub fn saved_piece(tab: BrowserTab) -> Piece {
   json.try_decode<Piece>(tab.stored(:unsent, "piece") else "") else panic("nothing is saved")
 }

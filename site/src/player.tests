@@ -1,6 +1,7 @@
 import test_tabs { css, open_tab, wait }
 import ./helpers {
-  FakeSpeaker, Reel, Sounding, Tape, heard_from, listen, open_piece, open_trio, pitches, tempos,
+  FakeSpeaker, Reel, Sounding, Tape, entrances, heard_from, listen, open_example, open_piece,
+  open_trio, pitches, playhead, tempos,
 }
 import ./rules/examples { Example }
 import ./rules/fixtures { crossing, crossing_with_eve, swung, trio }
@@ -43,6 +44,40 @@ test "the piece repeats, even in a hidden tab" {
   if each(false, true) { tab.hide() }
   listen(12s)
   expect_each_twin_played(tune + tune)
+}
+
+// The pass lasts 5.04 s. One long `listen` would move the clock too coarsely to time the rests.
+test "a pass is followed by a rest of 1.5 s, and with Repeat off the player then stops" {
+  set_time_limit(120s)
+  tab = open_tab("/")
+  tab.set_frame_rate(20)
+  open_example(tab, "Empty room")
+  tab.click("Play")
+  for _ in 0..340 { listen(50ms) }
+  times = milliseconds(:ada)
+  expect times.size == 3 and (times[1] - 6600).abs() <= 150
+  expect (times[2] - times[1] - 6600).abs() <= 150
+  tab.click("Repeat")
+  listen(2s)
+  expect tab.is_visible("Pause") and playhead(tab) == 5.0
+  listen(2s)
+  expect tab.is_visible("Play") and playhead(tab) == 0.0 and pitches(:ada).size == 3
+}
+
+test "a new scale, and undoing it, change the notes without beginning the pass again" {
+  set_time_limit(120s)
+  tab = open_tab("/")
+  tab.set_frame_rate(20)
+  tab.click("Play")
+  listen(3s)
+  expect tab.texts(css(".note.marked")) == ["33: E5"]
+  tab.type("Scale", "Minor")
+  listen(1s)
+  expect tab.texts(css(".note.marked")) == ["33: C5"] and playhead(tab).is_near(4.0, 0.15)
+  expect entrances(tab) == ["7.95 s", "0.00 s", "3.73 s", "5.97 s"]
+  tab.click("Undo")
+  listen(1s)
+  expect tab.texts(css(".note.marked")) == ["33: E5"] and playhead(tab).is_near(5.0, 0.15)
 }
 
 test "a hidden tab that wakes only once a second keeps the rhythm" {

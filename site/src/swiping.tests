@@ -3,7 +3,7 @@ import json
 import random
 import test_tabs { BrowserTab, css }
 import ./helpers {
-  FakeSpeaker, Reel, Tape, listen, open_on_phone, open_trio, playhead, saved_piece,
+  FakeSpeaker, Reel, Tape, listen, open_example, open_on_phone, open_trio, playhead, saved_piece,
 }
 import ./rules/fixtures { trio }
 import ./rules/score { Score }
@@ -97,6 +97,39 @@ test "a tap on the tangle or the grid acts as it's lifted, where it landed" {
     tab.finger_up()
     expect tab.texts(css(".note"))[0] == first_note
   }
+}
+
+test "a finger that slips on the grid writes where it landed, and a swipe only scrolls the grid" {
+  set_time_limit(120s)
+  tab = open_on_phone(390)
+  open_example(tab, "Empty room")
+  tab.scroll_by(css(".scroller"), -1000.0, 0.0)
+  grid = tab.bounding_box(css("#grid"))
+  step = grid.width / 16.0
+  tab.finger_down(css("#grid"), 2.8 * step, 5.0)
+  tab.finger_move(css("#grid"), 2.8 * step + 10.0, 5.0)
+  tab.finger_up()
+  expect tab.texts(css(".note")) == ["3: G5", "9: C5"]
+  tab.finger_down(css("#grid"), 6.5 * step, 5.0)
+  tab.finger_move(css("#grid"), 6.5 * step - 40.0, 5.0)
+  tab.finger_up()
+  expect tab.bounding_box(css("#grid")).x < grid.x
+  expect tab.texts(css(".note")) == ["3: G5", "9: C5"]
+  tab.tap("Undo")
+  expect tab.texts(css(".note")) == ["9: C5"]
+}
+
+// On a phone, the chart is drawn 340 wide.
+test "a finger that slips on the tangle moves the playhead to where it's lifted" {
+  set_time_limit(120s)
+  tab = open_on_phone(390)
+  tab.tap(css("#tangle"))
+  expect playhead(tab) == 8.2
+  pixel = 340.0 / tab.bounding_box(css("#tangle")).width
+  tab.finger_down(css("#tangle"), 170.0, 111.0)
+  tab.finger_move(css("#tangle"), 170.0 + 10.0 * pixel, 111.0)
+  tab.finger_up()
+  expect playhead(tab) == 8.8
 }
 
 // The room is left out, since a finger there draws and never scrolls.

@@ -2,7 +2,8 @@ import json
 import test_tabs { BrowserTab, css, open_blank_tab, open_tab }
 import ../formats/link
 import ../helpers {
-  FakeSpeaker, Reel, Tape, entrances, listen, open_piece, open_trio, pitches, saved_piece,
+  FakeSpeaker, Reel, Tape, entrances, listen, open_example, open_piece, open_trio, pitches,
+  point_at_cell, saved_piece,
 }
 import ../rules/examples { Example }
 import ../rules/fixtures { swung, trio }
@@ -15,16 +16,6 @@ with test_tabs, Tape = Reel {}, Speaker = FakeSpeaker {}
 const untouched = "1: C4, 2: D4, 4: E4, 5: G4, 7: A4"
 
 fn notes(tab: BrowserTab) -> Text { tab.texts(css(".note")).join(", ") }
-
-// Steps count from 1, and degrees from 0 at the bottom.
-fn point_at_cell(tab: BrowserTab, step: Int, degree: Int, step_count: Int) {
-  grid = tab.bounding_box(css("#grid"))
-  tab.point_at(
-    css("#grid"),
-    grid.width * (F64(step) - 0.5) / F64(step_count),
-    grid.height * (11.5 - F64(degree)) / 12.0,
-  )
-}
 
 fn drag(tab: BrowserTab, cells: [(Int, Int)], step_count: Int = 8) {
   for i, (step, degree) in cells {
@@ -243,11 +234,6 @@ fn expect_star_in_sight(tab: BrowserTab) {
   expect_in_sight(tab, ".stars :checked")
   expect_in_sight(tab, ".note.marked")
   expect tab.bounding_box(css(".page")).y == 0.0
-}
-
-fn open_example(tab: BrowserTab, title: Str) {
-  tab.click("Pieces")
-  tab.click(title)
 }
 
 test "on a phone, Eye to eye opens with its star in sight" {

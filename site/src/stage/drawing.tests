@@ -221,6 +221,23 @@ test "a walk that's half drawn by the keys shows, and is kept by Tab but given u
   expect tempos(tab)[0] == kept
 }
 
+test "choosing a twin in the list keeps a walk that's half drawn by the keys, but in the room doesn't" {
+  set_time_limit(120s)
+  tab = open_tab("/")
+  tab.press_in(css(".keys"), "enter")
+  for _ in 0..6 { tab.press("right") }
+  if each(true, false) {
+    tab.click(css(".member.twin-otto"))
+    expect (tempos(tab)[0], entrances(tab)[0]) == ("102–116 bpm", "4.60 s")
+  } else {
+    tab.click(css(".walker.twin-otto"))
+    expect (tempos(tab)[0], entrances(tab)[0]) == ("70–245 bpm", "7.95 s")
+    expect tab.is_disabled("Undo")
+  }
+
+  expect tab.is_visible("Remove Otto")
+}
+
 test "the cross comes with the keys, and not with Space after a walk by mouse" {
   tab = open_trio()
   tab.focus(css(".keys"))

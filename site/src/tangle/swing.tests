@@ -156,6 +156,27 @@ test "the swing is beside the pace, and six twins and the longest figures fit 12
   expect not tab.overflows_horizontally(css("html"))
 }
 
+fn pace_and_meeting(tab: BrowserTab) -> List<Text> { tab.texts(css(".pace output")) + meeting(tab) }
+
+test "the pace shows as it's dragged but is set as it's let go, and a drag or a key is one Undo" {
+  set_time_limit(120s)
+  tab = open_tab("/")
+  expect tab.count(css(".pace button")) == 0
+  box = tab.bounding_box("Pace")
+  tab.point_at("Pace", box.width / 2.0, box.height / 2.0)
+  tab.pointer_down()
+  tab.point_at("Pace", box.width + 20.0, box.height / 2.0)
+  expect pace_and_meeting(tab) == ["180 bpm", "13.24 s"] and tab.is_disabled("Undo")
+  tab.pointer_up()
+  expect pace_and_meeting(tab) == ["180 bpm", "8.53 s"]
+  tab.press("left")
+  expect pace_and_meeting(tab) == ["179 bpm", "8.58 s"]
+  tab.click("Undo")
+  expect pace_and_meeting(tab) == ["180 bpm", "8.53 s"]
+  tab.click("Undo")
+  expect pace_and_meeting(tab) == ["116 bpm", "13.24 s"] and tab.is_disabled("Undo")
+}
+
 test "on a phone, the pace's slider fills its row" {
   set_time_limit(120s)
   tab = open_on_phone(390)
