@@ -2,7 +2,7 @@
 // A browser can take up to a minute to write its ordinary storage to the disk.
 import { test } from "node:test"
 import { setTimeout as sleep } from "node:timers/promises"
-import { withTrio } from "./support/chromium.mjs"
+import { withTrio } from "./support/pieces.mjs"
 
 test("a change outlasts a browser that's killed a few seconds later", () =>
   withTrio(() => {}, async (tab, crash) => {

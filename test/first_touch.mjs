@@ -4,7 +4,7 @@
 import assert from "node:assert/strict"
 import { test } from "node:test"
 import { setTimeout as sleep } from "node:timers/promises"
-import { withTrio } from "./support/chromium.mjs"
+import { withTrio } from "./support/pieces.mjs"
 
 // Ada plays the top row and the bottom one at these pitches, in hertz, and Eve opens the pass.
 const [topNote, bottomNote, openingNote] = [1175, 392, 131]
@@ -28,13 +28,12 @@ function watchSpeaker() {
 // Puts a finger on the first point, slides it through the others, and lifts it.
 async function touch(tab, selector, ...points) {
   for (const [i, point] of points.entries()) {
-    const touchPoints = [await tab.pointIn(selector, ...point)]
-    const type = i == 0 ? "touchStart" : "touchMove"
-    await tab.send("Input.dispatchTouchEvent", { type, touchPoints })
+    const reach = i == 0 ? tab.finger.land : tab.finger.slide
+    await reach(await tab.pointIn(selector, ...point))
     await sleep(100)
   }
 
-  await tab.send("Input.dispatchTouchEvent", { type: "touchEnd", touchPoints: [] })
+  await tab.finger.lift()
 }
 
 async function firstHeard(tab) {

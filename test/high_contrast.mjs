@@ -2,8 +2,9 @@
 // A contrast theme replaces the page's colors with its own, which a page test has no step for.
 import assert from "node:assert/strict"
 import { test } from "node:test"
-import { withTrio } from "./support/chromium.mjs"
+import { openExample } from "./support/menus.mjs"
 import { contrast, contrastBetween, contrastWithin, takePicture } from "./support/pictures.mjs"
+import { withTrio } from "./support/pieces.mjs"
 
 // These are the least contrasts that WCAG allows. The grid's shading lies under notes, so has less.
 const [forWords, forMarks, forShading] = [4.5, 3, 1.5]
@@ -17,12 +18,8 @@ const inTheme = (scheme, steps) => withTrio(() => {}, async tab => {
   ]
   await tab.send("Emulation.setEmulatedMedia", { features })
   await tab.resize(1280, 800)
-  for (const it of ["[aria-label=Pieces]", "[aria-label='Arm in arm']", "dialog button:last-of-type"]) {
-    await tab.until(selector => document.querySelector(selector)?.checkVisibility(), it)
-    await tab.click(it)
-  }
-
-  await tab.until(() => document.querySelector("#grid .together") && !document.querySelector("dialog"))
+  await openExample(tab, "Arm in arm")
+  await tab.until(() => document.querySelector("#grid .together") != null)
   await tab.click("#tangle", 0.3)
   await steps(tab)
 })

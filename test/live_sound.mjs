@@ -2,7 +2,7 @@
 // Listens to the samples that the built page sends to the loudspeaker.
 import assert from "node:assert/strict"
 import { test } from "node:test"
-import { withTrio } from "./support/chromium.mjs"
+import { withTrio } from "./support/pieces.mjs"
 
 const sampleRate = 16_000
 

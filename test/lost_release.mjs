@@ -3,19 +3,18 @@
 // mouse just comes back with no button down, which a page test has no step for.
 import assert from "node:assert/strict"
 import { test } from "node:test"
-import { withTrio } from "./support/chromium.mjs"
+import { withTrio } from "./support/pieces.mjs"
 
-async function mouse(tab, type, selector, across, isHeld) {
-  const point = await tab.pointIn(selector, across, 0.85)
-  const buttons = isHeld ? { button: "left", buttons: 1 } : { button: "none", buttons: 0 }
-  await tab.send("Input.dispatchMouseEvent", { type, ...point, ...buttons })
-  await tab.run(() => new Promise(resolve => requestAnimationFrame(() => setTimeout(resolve))))
+// `step` is one of the mouse's. The page hears of a move with its next frame.
+async function useMouse(tab, step, selector, across) {
+  await step(await tab.pointIn(selector, across, 0.85))
+  await tab.nextFrame()
 }
 
 async function dragAndLoseRelease(tab, selector, path = [0.3]) {
-  await mouse(tab, "mousePressed", selector, 0.2, true)
-  for (const across of path) await mouse(tab, "mouseMoved", selector, across, true)
-  await mouse(tab, "mouseMoved", selector, 0.4, false)
+  await useMouse(tab, tab.mouse.press, selector, 0.2)
+  for (const across of path) await useMouse(tab, tab.mouse.drag, selector, across)
+  await useMouse(tab, tab.mouse.hover, selector, 0.4)
 }
 
 test("a walk whose release is lost is given up", () =>
@@ -31,7 +30,7 @@ for (const selector of ["#room", "#grid", "#tangle"]) {
       for (const path of [[], [0.3], [0.25, 0.3, 0.35]]) {
         await dragAndLoseRelease(tab, selector, path)
         const before = await look()
-        await mouse(tab, "mouseMoved", selector, 0.8, false)
+        await useMouse(tab, tab.mouse.hover, selector, 0.8)
         assert(before == await look(), `the page has changed, after ${path.length} moves`)
       }
     }))

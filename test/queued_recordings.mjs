@@ -3,8 +3,8 @@
 // back, so that however quick the machine is, each change comes before the first file does.
 import assert from "node:assert/strict"
 import { test } from "node:test"
-import { withTrio } from "./support/chromium.mjs"
-import { downloadSound, pick } from "./support/downloads.mjs"
+import { copyLink, downloadSound, openExample, replaceIfAsked } from "./support/menus.mjs"
+import { withTrio } from "./support/pieces.mjs"
 
 // This runs in the page. `files` has each file, and whether the notice was up as it came.
 function holdRecordings() {
@@ -25,17 +25,6 @@ function holdRecordings() {
   }
 }
 
-async function replace(tab) {
-  if (await tab.run(() => document.querySelector("dialog") != null)) {
-    await tab.click("dialog button:last-of-type")
-  }
-}
-
-async function open(tab, title) {
-  await pick(tab, "Pieces", `[aria-label='${title}']`)
-  await replace(tab)
-}
-
 const setPace = (tab, pace) => tab.click("#pace", { 50: 0.01, 180: 0.99 }[pace])
 
 // Gives the files' lengths in seconds, once the notice has gone.
@@ -48,7 +37,7 @@ async function awaitFiles(tab) {
 
 test("two files that are asked for at a pace of 50 keep it", () =>
   withTrio(holdRecordings, async tab => {
-    await open(tab, "Rain on the skylight")
+    await openExample(tab, "Rain on the skylight")
     await setPace(tab, 50)
     await downloadSound(tab)
     await downloadSound(tab)
@@ -61,11 +50,11 @@ test("two files that are asked for at a pace of 50 keep it", () =>
 test("files of two pieces come in order, though a third has been opened", () =>
   withTrio(holdRecordings, async tab => {
     for (const title of ["Rain on the skylight", "Crossing"]) {
-      await open(tab, title)
+      await openExample(tab, title)
       await downloadSound(tab)
     }
 
-    await open(tab, "Empty room")
+    await openExample(tab, "Empty room")
     assert.deepEqual(await awaitFiles(tab), ["22.45", "18.83"])
     assert.equal(await tab.run(() => document.querySelectorAll(".note").length), 1)
   }))
@@ -79,11 +68,11 @@ const changes = {
   walk: tab => tab.click(".controls button:not(.ghost)"),
   twin: tab => tab.click(".controls .remove"),
   undo: tab => tab.click("[aria-label=Undo]"),
-  example: tab => open(tab, "Empty room"),
+  example: tab => openExample(tab, "Empty room"),
   link: async tab => {
     await tab.run(() => { location.href = link })
     await tab.until(() => document.querySelector("dialog") != null || location.hash == "")
-    await replace(tab)
+    await replaceIfAsked(tab)
     await tab.until(() => location.hash == "")
   },
 }
@@ -98,7 +87,7 @@ const loudness = () => Promise.all(files.map(async ({ blob }) => {
 // Asks for a file before each change, and calls `afterAsking` in between.
 const session = (names, afterAsking) => withTrio(holdRecordings, async tab => {
   await tab.run(() => { navigator.clipboard.writeText = async text => { window.link = text } })
-  await pick(tab, "Share", ":first-of-type")
+  await copyLink(tab)
   for (const name of names) {
     await downloadSound(tab)
     await afterAsking(tab)
@@ -127,12 +116,8 @@ test("Space presses the notice's button once F8 has reached it, and the file sti
   withTrio(holdRecordings, async tab => {
     await downloadSound(tab)
     await tab.until(() => isNoticeUp())
-    for (const [key, windowsVirtualKeyCode] of [["F8", 119], [" ", 32]]) {
-      for (const type of ["keyDown", "keyUp"]) {
-        await tab.send("Input.dispatchKeyEvent", { type, key, windowsVirtualKeyCode })
-      }
-    }
-
+    await tab.pressKey("F8")
+    await tab.pressKey(" ")
     await tab.until(() => !isNoticeUp())
     await tab.run(() => letRecord())
     await tab.until(() => files.length == 1)

@@ -3,7 +3,7 @@
 // hears of it, the page is told that it was lifted, and not that it was cancelled.
 import assert from "node:assert/strict"
 import { test } from "node:test"
-import { withTrio } from "./support/chromium.mjs"
+import { withTrio } from "./support/pieces.mjs"
 
 const sliders = ["#swing", "#pace", "#passage-length", "#passage-tempo", "#passage-ease"]
 
@@ -24,15 +24,13 @@ async function isAtRest() {
 
 // Sends the whole touch at once, and waits until the page has heard its end.
 async function flick(tab, from, across, down) {
-  const touch = (type, part) => tab.send("Input.dispatchTouchEvent", {
-    type,
-    touchPoints: part == null ? [] : [{ x: from.x + across * part, y: from.y + down * part }],
-  })
+  const { land, slide, lift } = tab.finger
+  const along = part => ({ x: from.x + across * part, y: from.y + down * part })
 
   await tab.run(() => {
     window.ended = new Promise(resolve => addEventListener("touchend", () => resolve()))
   })
-  await Promise.all([touch("touchStart", 0), touch("touchMove", 0.5), touch("touchMove", 1), touch("touchEnd")])
+  await Promise.all([land(from), slide(along(0.5)), slide(along(1)), lift()])
   await tab.run(() => ended)
 }
 

@@ -2,8 +2,8 @@
 // A recording takes real time, which a page test's clock doesn't count.
 import assert from "node:assert/strict"
 import { test } from "node:test"
-import { standingAt, withPiece, withTrio } from "./support/chromium.mjs"
-import { downloadSound } from "./support/downloads.mjs"
+import { downloadSound } from "./support/menus.mjs"
+import { standingAt, withPiece, withTrio } from "./support/pieces.mjs"
 
 const recording = "Recording one pass…"
 const failure = "The sound couldn't be recorded."

@@ -3,7 +3,7 @@
 // depends on the font, which a page test can't change.
 import assert from "node:assert/strict"
 import { test } from "node:test"
-import { sixTwins, withPiece, withTrio } from "./support/chromium.mjs"
+import { sixTwins, withPiece, withTrio } from "./support/pieces.mjs"
 
 const range = (from, to, by) =>
   Array.from({ length: (to - from) / by + 1 }, (_, i) => from + i * by)
@@ -54,12 +54,10 @@ for (const font of ["the page's own", "DejaVu Sans", "monospace"]) {
 test("if the room does move under a press, that isn't taken for a drag", () =>
   withTrio(() => {}, async tab => {
     const { x, y } = await tab.pointIn(".walker.twin-bob")
-    const mouse = (type, slip) =>
-      tab.send("Input.dispatchMouseEvent", { type, x: x + slip, y, button: "left", buttons: 1 })
-    await mouse("mousePressed", 0)
+    await tab.mouse.press({ x, y })
     await tab.run(() => { document.querySelector(".page").style.paddingTop = "20px" })
-    await mouse("mouseMoved", 1)
-    await mouse("mouseReleased", 1)
+    await tab.mouse.drag({ x: x + 1, y })
+    await tab.mouse.release({ x: x + 1, y })
     assert.match(await tab.run(() => document.querySelector(".controls").innerText), /Remove Bob/)
     assert(await tab.run(() => document.querySelector("[aria-label=Undo]").disabled))
   }))

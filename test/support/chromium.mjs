@@ -5,35 +5,14 @@ import { mkdtemp, readFile, rm } from "node:fs/promises"
 import { createServer } from "node:http"
 import { tmpdir } from "node:os"
 import { extname, join } from "node:path"
+import { inputDevices } from "./input.mjs"
 
 const contentTypes = { ".html": "text/html", ".js": "text/javascript", ".svg": "image/svg+xml" }
 const timeLimitMs = 120_000
 
-export const standingAt = place => ({ spots: Array(49).fill({ x: place, y: place }) })
-
-// The trio of site/src/rules/fixtures.tests, which has a table of its times.
-const trio = {
-  melody: { steps: [3, 4, null, 5, 7, null, 8, null], mark: 4 },
-  scale: "major",
-  pace: 120,
-  twins: [
-    { name: "ada", walk: standingAt(0), instrument: "music_box", register: "high" },
-    { name: "bob", walk: standingAt(500), instrument: "marimba", register: "middle" },
-    { name: "eve", walk: standingAt(1000), instrument: "harp", register: "low" },
-  ],
-}
-
-export const sixTwins = {
-  ...trio,
-  twins: ["ada", "bob", "eve", "otto", "pip", "viv"]
-    .map((name, i) => ({ ...trio.twins[0], name, walk: standingAt(200 * i) })),
-}
-
-export const withTrio = (prepare, steps) => withPiece(trio, prepare, steps)
-
-// Gives `steps` a tab on the piece, in a new browser. `prepare` runs there before the page does.
+// Gives `steps` a tab on the page, in a new browser. `prepare` runs there before the page does.
 // `steps` also gets a function that kills the browser, starts it again and gives a new tab.
-export async function withPiece(piece, prepare, steps) {
+export async function withPage(prepare, steps) {
   const server = createServer(serveSite).listen(0, "127.0.0.1")
   await once(server, "listening")
   const profile = await mkdtemp(join(tmpdir(), "twins-"))
@@ -43,11 +22,8 @@ export async function withPiece(piece, prepare, steps) {
     browser = launch(profile)
     closed = new Promise(resolve => browser.on("close", resolve))
     const tab = await newTab(connect(browser))
-
-    // The page takes this for a piece that an earlier version saved.
-    const source = `localStorage.piece ??= '${JSON.stringify(piece)}'; (${prepare})()`
     await tab.send("Page.enable")
-    await tab.send("Page.addScriptToEvaluateOnNewDocument", { source })
+    await tab.send("Page.addScriptToEvaluateOnNewDocument", { source: `(${prepare})()` })
     await tab.send("Page.navigate", { url: `http://127.0.0.1:${server.address().port}/` })
     await tab.until(() => document.querySelector(".walker") != null)
     return tab
@@ -61,10 +37,7 @@ export async function withPiece(piece, prepare, steps) {
   }
 
   try {
-    const tab = await start()
-    const hasTwins = count => document.querySelectorAll(".walker").length == count
-    await tab.until(hasTwins, piece.twins.length)
-    return await steps(tab, crash)
+    return await steps(await start(), crash)
   } finally {
     browser.kill()
     await closed
@@ -126,6 +99,7 @@ async function newTab(command) {
   const { targetId } = await command("Target.createTarget", { url: "about:blank" })
   const { sessionId } = await command("Target.attachToTarget", { targetId, flatten: true })
   const send = (method, params) => command(method, params, sessionId)
+  const { mouse, finger, pressKey } = inputDevices(send)
 
   // Calls a function in the page. The browser doesn't take that for a person's gesture.
   async function run(inPage, ...args) {
@@ -154,17 +128,19 @@ async function newTab(command) {
   }
 
   async function click(selector, across = 0.5) {
-    const press = { ...(await pointIn(selector, across)), button: "left", clickCount: 1 }
-    await send("Input.dispatchMouseEvent", { type: "mousePressed", ...press })
-    await send("Input.dispatchMouseEvent", { type: "mouseReleased", ...press })
+    const point = await pointIn(selector, across)
+    await mouse.press(point)
+    await mouse.release(point)
   }
+
+  const nextFrame = () => run(() => new Promise(resolve => requestAnimationFrame(() => setTimeout(resolve))))
 
   // The page hears of a new size with its next frame.
   async function resize(width, height) {
     const metrics = { width, height, deviceScaleFactor: 1, mobile: false }
     await send("Emulation.setDeviceMetricsOverride", metrics)
-    await run(() => new Promise(resolve => requestAnimationFrame(() => setTimeout(resolve))))
+    await nextFrame()
   }
 
-  return { send, run, until, pointIn, click, resize }
+  return { send, run, until, nextFrame, resize, pointIn, click, mouse, finger, pressKey }
 }
