@@ -26,7 +26,7 @@ view Page() {
   <div
     class="page dark"
     on.keydown={keys.press(event)}
-    on.pointermove={studio.cancel_drag_if_let_go(event)}
+    on.pointermove={studio.cancel_draft_if_let_go(event)}
     on.mousedown={keys.note_click()}
     on.pointerup={
       keys.note_click()

@@ -33,7 +33,7 @@ task follow_tab {
 fn has(selector: Str) -> Bool { not Window.find(selector, "id").is_empty() }
 
 pub fn press(event: KeyEvent) {
-  if event.key == "Escape" { studio.cancel_drag() }
+  if event.key == "Escape" { studio.cancel_draft() }
 
   var key = event
   if event.key == " " {

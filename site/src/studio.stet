@@ -11,9 +11,9 @@ import ./rules/walk { Walk }
 
 pub type Surface = floor | melody
 
-// A drag works on a draft, which the whole page shows, and which is kept only when the drag ends.
-// One that's made with the keys has no pointer.
-data Drag { surface: Surface, pointer: Int?, draft: Piece }
+// A walk or a run of notes is drawn in a draft of the piece. The whole page shows it, but it's kept
+// only when it's finished. One that's drawn by the keys has no pointer.
+data Draft { surface: Surface, pointer: Int?, piece: Piece }
 
 // Only `:unsent` outlasts a killed browser. Earlier versions of the page saved in `:local`.
 live saved_earlier = storage.slot("piece", Example.eye_to_eye.piece())
@@ -22,15 +22,15 @@ live saved =
   storage.slot("piece", @saved_earlier.value, area: :unsent, on.outside_change: start_afresh())
 
 var history = undo.History<Piece>.new()
-var drag: Drag? = none
+var draft: Draft? = none
 var chosen_name = Name.ada
 
-pub live piece = @drag?.draft else @saved.value
+pub live piece = @draft?.piece else @saved.value
 pub live score = Score(@piece)
 pub live can_undo = @history.can_undo()
 pub live can_redo = @history.can_redo()
-pub live is_drawing_walk = @drag?.surface == :floor and @piece != @saved.value
-pub live is_drawing_by_keys = @drag is some(drag) and drag.pointer is none
+pub live is_drawing_walk = @draft?.surface == :floor and @piece != @saved.value
+pub live is_drawing_by_keys = @draft is some(draft) and draft.pointer is none
 
 // The index of the twin that's being edited. If that one leaves, the first takes its place.
 pub live chosen = @piece.twins.find_where(twin => twin.name == @chosen_name) else 0
@@ -45,12 +45,12 @@ task report_unreadable_save {
 pub fn choose(name: Name) {
   claim never uses Storage.set
 
-  cancel_drag()
+  cancel_draft()
   @chosen_name = name
 }
 
 pub fn keep(take changed: Piece) {
-  cancel_drag()
+  cancel_draft()
   if changed == @saved.value { return }
   @history.record(@saved.value)
   @saved.set(changed)
@@ -71,60 +71,60 @@ pub fn set_walk(walk: Walk) {
 }
 
 pub fn undo_change() {
-  if @drag is not none { return cancel_drag() }
+  if @draft is not none { return cancel_draft() }
   var restored = copy @saved.value
   if @history.undo(edit restored) { @saved.set(restored) }
 }
 
 pub fn redo_change() {
-  cancel_drag()
+  cancel_draft()
   var restored = copy @saved.value
   if @history.redo(edit restored) { @saved.set(restored) }
 }
 
 // Once another tab has changed the piece, undoing here would erase its work.
 fn start_afresh() {
-  cancel_drag()
+  cancel_draft()
   @history.clear()
 }
 
 // This is false for a right click, and for a second finger while the first is dragging.
-pub fn may_drag(event: PointerEvent) -> Bool {
-  event.button == 0 and (@drag?.pointer else event.id) == event.id
+pub fn may_draft(event: PointerEvent) -> Bool {
+  event.button == 0 and (@draft?.pointer else event.id) == event.id
 }
 
-pub fn begin_drag(surface: Surface, pointer_id: Int?) {
-  claim @drag?.draft == old @saved.value
+pub fn begin_draft(surface: Surface, pointer_id: Int?) {
+  claim @draft?.piece == old @saved.value
 
-  @drag = Drag { surface, pointer: pointer_id, draft: @saved.value }
+  @draft = Draft { surface, pointer: pointer_id, piece: @saved.value }
 }
 
-pub fn is_dragging(surface: Surface, event: PointerEvent) -> Bool {
-  @drag is some(drag) and drag.surface == surface and drag.pointer == event.id
+pub fn is_drafting(surface: Surface, event: PointerEvent) -> Bool {
+  @draft is some(draft) and draft.surface == surface and draft.pointer == event.id
 }
 
 pub fn change_draft(make_change: fn(edit Piece)) {
-  if edit @drag is some(drag) { make_change(edit drag.draft) }
+  if edit @draft is some(draft) { make_change(edit draft.piece) }
 }
 
 // Gives the chosen twin a new walk in the draft.
 pub fn draft_walk(walk: Walk) {
-  claim if old @drag is some(was) {
-    @drag is some(now) and is_redrawn(was.draft, now.draft, old @chosen, walk)
+  claim if old @draft is some(was) {
+    @draft is some(now) and is_redrawn(was.piece, now.piece, old @chosen, walk)
   }
 
   index = @chosen
-  change_draft(draft => draft.redraw(index, walk))
+  change_draft(drafted => drafted.redraw(index, walk))
 }
 
-pub fn finish_drag() {
-  claim before keep(changed) { old @drag?.draft == changed }
+pub fn finish_draft() {
+  claim before keep(changed) { old @draft?.piece == changed }
 
-  if @drag is some(drag) { keep(drag.draft) }
+  if @draft is some(draft) { keep(draft.piece) }
 }
 
-pub fn cancel_drag_if_let_go(event: PointerEvent) {
-  if @drag?.pointer == event.id and not pointer.is_down(event) { cancel_drag() }
+pub fn cancel_draft_if_let_go(event: PointerEvent) {
+  if @draft?.pointer == event.id and not pointer.is_down(event) { cancel_draft() }
 }
 
-pub fn cancel_drag() { @drag = none }
+pub fn cancel_draft() { @draft = none }

@@ -21,13 +21,13 @@ var last_press = Press.released
 pub live cursor = min(@pen.cell.step, studio.piece.melody.steps.size - 1)
 
 pub fn press(event: PointerEvent) {
-  if studio.may_drag(event) { @last_press = :waiting(event) }
+  if studio.may_draft(event) { @last_press = :waiting(event) }
 }
 
 pub fn accept_press() {
   :waiting(event) = replace(edit @last_press, :released) else return
-  if not studio.may_drag(event) { return }
-  studio.begin_drag(:melody, event.id)
+  if not studio.may_draft(event) { return }
+  studio.begin_draft(:melody, event.id)
   pressed = cell_under(event)
   @pen = Pen {
     cell: pressed,
@@ -39,21 +39,21 @@ pub fn accept_press() {
 
 pub fn move(event: PointerEvent) {
   @last_press.follow(event)
-  if studio.is_dragging(:melody, event) and cell_under(event) != @pen.cell {
+  if studio.is_drafting(:melody, event) and cell_under(event) != @pen.cell {
     write_to(cell_under(event))
   }
 }
 
 pub fn release(event: PointerEvent) {
   if @last_press is :waiting(from) and from.id == event.id { accept_press() }
-  if not studio.is_dragging(:melody, event) { return }
-  studio.finish_drag()
+  if not studio.is_drafting(:melody, event) { return }
+  studio.finish_draft()
   if @pen.will_erase { erase() }
 }
 
 pub fn cancel(event: PointerEvent) {
   @last_press = :released
-  if studio.is_dragging(:melody, event) { studio.cancel_drag() }
+  if studio.is_drafting(:melody, event) { studio.cancel_draft() }
 }
 
 fn cell_under(event: PointerEvent) -> Cell {
@@ -87,7 +87,7 @@ pub fn press_key(event: KeyEvent) {
 
 // A drag would go on from the cursor's new step, so it's given up, as it is by the other keys.
 fn move_cursor(by: Int) {
-  studio.cancel_drag()
+  studio.cancel_draft()
   @pen.cell.step = (@cursor + by).clamp(0, studio.piece.melody.steps.size - 1)
 }
 

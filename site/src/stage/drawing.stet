@@ -35,12 +35,12 @@ pub fn press(event: PointerEvent) {
   claim never uses studio.change_draft
 
   held = @grabbed.take()
-  if not studio.may_drag(event) { return }
+  if not studio.may_draft(event) { return }
   point = in_picture(event)
   (name, start) = held else (studio.chosen_twin.name, spot_under(point))
   grip = if held is none { Vector(0.0, 0.0) } else { project(start) - point }
   studio.choose(name)
-  studio.begin_drag(:floor, event.id)
+  studio.begin_draft(:floor, event.id)
   @pen = Pen { pressed_at: on_screen(event), grip, stroke: Stroke(start) }
 }
 
@@ -50,7 +50,7 @@ pub fn move(event: PointerEvent) {
   claim never uses Storage.set
   claim never uses studio.choose
 
-  if not studio.is_dragging(:floor, event) { return }
+  if not studio.is_drafting(:floor, event) { return }
   var moved = @pen else return
   if not moved.has_moved and moved.pressed_at.distance_to(on_screen(event)) < click_slack { return }
 

@@ -13,7 +13,7 @@ var corners = List<Spot>()
 pub fn press_key(event: KeyEvent) {
   // All that a key can do to the piece is redraw the chosen twin in a draft, and keep that.
   claim never uses studio.change_draft except [studio.draft_walk]
-  claim never uses Storage.set except [studio.finish_drag]
+  claim never uses Storage.set except [studio.finish_draft]
   claim never uses studio.choose
 
   if event.alt or event.ctrl or event.meta { return }
@@ -35,7 +35,7 @@ fn move_cross(by: Vector) { @cross = Spot.nearest(@cross.point() + by) }
 // The first corner begins the walk, and a second on one spot ends it.
 fn put_corner() {
   if not studio.is_drawing_by_keys {
-    studio.begin_drag(:floor, none)
+    studio.begin_draft(:floor, none)
     @corners = [@cross]
   } else if @corners.last() == @cross {
     finish()
@@ -45,5 +45,5 @@ fn put_corner() {
 }
 
 pub fn finish() {
-  if studio.is_drawing_by_keys { studio.finish_drag() }
+  if studio.is_drawing_by_keys { studio.finish_draft() }
 }

@@ -21,8 +21,8 @@ pub view Stage() {
       aria-label="A slanted room with {studio.piece.twins.size} twins in it"
       on.pointerdown={drawing.press(event)}
       on.pointermove={drawing.move(event)}
-      on.pointerup={if studio.is_dragging(:floor, event) { studio.finish_drag() }}
-      on.pointercancel={if studio.is_dragging(:floor, event) { studio.cancel_drag() }}
+      on.pointerup={if studio.is_drafting(:floor, event) { studio.finish_draft() }}
+      on.pointercancel={if studio.is_drafting(:floor, event) { studio.cancel_draft() }}
     >
       <Scenery/>
       if studio.piece.passage.length > 0 { <PassageLine passage={studio.piece.passage}/> }
