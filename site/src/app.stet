@@ -5,6 +5,7 @@ import ./cast/cast { Cast }
 import ./keys
 import ./passage/settings { PassageSettings }
 import ./player
+import ./pointer
 import ./roll/roll { Roll }
 import ./rules/piece { Piece }
 import ./sound/speaker { BrowserSpeaker, Speaker }
@@ -26,7 +27,7 @@ view Page() {
   <div
     class="page dark"
     on.keydown={keys.press(event)}
-    on.pointermove={studio.cancel_draft_if_let_go(event)}
+    on.pointermove={pointer.cancel_draft_if_let_go(event)}
     on.mousedown={keys.note_click()}
     on.pointerup={
       keys.note_click()

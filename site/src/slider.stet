@@ -53,8 +53,8 @@ pub view Slider(
 // The part that slides. `held_at` is where its thumb is while it's being held.
 pub view Track(current: Int, least: Int, most: Int, edit held_at: Int?, on.set: Int, ...input) {
   // The browser moves the thumb to a finger as it lands. Even if it then takes that finger for a
-  // scroll, it may go on moving the thumb until the touch ends.
-  var press = Press.released
+  // scroll, it may go on moving the thumb until the touch ends, so the press lasts until then.
+  var press = Press()
   live shown = @held_at else current
 
   task follow_current {
@@ -68,20 +68,22 @@ pub view Track(current: Int, least: Int, most: Int, edit held_at: Int?, on.set: 
     min={least}
     max={most}
     value={@shown}
-    on.input={if @press is :scrolling { put_back(event.handle, current) } else { @held_at = value }}
+    on.input={
+      if @press.is_scrolling() { put_back(event.handle, current) } else { @held_at = value }
+    }
     on.change={on.set(value)}
-    on.pointerdown={@press = :waiting(event)}
-    on.mousedown={@press = :dragging}
+    on.pointerdown={@press.land(event)}
+    on.mousedown={_ = @press.hold()}
     on.pointermove={
-      @press.follow(event)
-      if @press is :scrolling { @held_at = none }
+      @press.move(event)
+      if @press.is_scrolling() { @held_at = none }
     }
     on.pointercancel={
-      @press = :scrolling
+      @press.cancel()
       @held_at = none
     }
-    on.touchend={@press = :released}
-    on.touchcancel={@press = :released}
+    on.touchend={_ = @press.lift()}
+    on.touchcancel={_ = @press.lift()}
     ...
   />
 }

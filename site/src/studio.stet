@@ -2,7 +2,6 @@
 import storage
 import extra/undo
 import widgets/toasts
-import ./pointer
 import ./rules/examples { Example }
 import ./rules/piece { Piece, is_redrawn }
 import ./rules/score { Score }
@@ -29,7 +28,9 @@ pub live piece = @draft?.piece else @saved.value
 pub live score = Score(@piece)
 pub live can_undo = @history.can_undo()
 pub live can_redo = @history.can_redo()
-pub live is_drawing_walk = @draft?.surface == :floor and @piece != @saved.value
+pub live draft_surface = @draft?.surface
+pub live draft_pointer = @draft?.pointer
+pub live is_drawing_walk = @draft_surface == :floor and @piece != @saved.value
 pub live is_drawing_by_keys = @draft is some(draft) and draft.pointer is none
 
 // The index of the twin that's being edited. If that one leaves, the first takes its place.
@@ -88,19 +89,10 @@ fn start_afresh() {
   @history.clear()
 }
 
-// This is false for a right click, and for a second finger while the first is dragging.
-pub fn may_draft(event: PointerEvent) -> Bool {
-  event.button == 0 and (@draft?.pointer else event.id) == event.id
-}
-
 pub fn begin_draft(surface: Surface, pointer_id: Int?) {
   claim @draft?.piece == old @saved.value
 
   @draft = Draft { surface, pointer: pointer_id, piece: @saved.value }
-}
-
-pub fn is_drafting(surface: Surface, event: PointerEvent) -> Bool {
-  @draft is some(draft) and draft.surface == surface and draft.pointer == event.id
 }
 
 pub fn change_draft(make_change: fn(edit Piece)) {
@@ -121,10 +113,6 @@ pub fn finish_draft() {
   claim before keep(changed) { old @draft?.piece == changed }
 
   if @draft is some(draft) { keep(draft.piece) }
-}
-
-pub fn cancel_draft_if_let_go(event: PointerEvent) {
-  if @draft?.pointer == event.id and not pointer.is_down(event) { cancel_draft() }
 }
 
 pub fn cancel_draft() { @draft = none }

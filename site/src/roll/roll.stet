@@ -50,10 +50,10 @@ view Grid(tune: Melody, scale: Scale, passage: Passage) {
     tabindex="0"
     role="application"
     aria-label="Notes. The arrow keys move and write, Delete erases, and Enter moves the star."
-    on.pointerdown={writing.press(event)}
-    on.mousedown={writing.accept_press()}
+    on.pointerdown={writing.land(event)}
+    on.mousedown={writing.hold()}
     on.pointermove={writing.move(event)}
-    on.pointerup={writing.release(event)}
+    on.pointerup={writing.lift(event)}
     on.pointercancel={writing.cancel(event)}
     on.keydown={writing.press_key(event)}
   >

@@ -14,46 +14,50 @@ data Pen { cell: Cell, will_erase: Bool = false }
 
 var pen = Pen { cell: Cell { step: 0, degree: 0 } }
 
-// The grid scrolls sideways too, so a finger writes only if it's lifted while this is `:waiting`.
-var last_press = Press.released
+var press = Press()
 
 // The step that the keys work on, which is the last one that was touched.
 pub live cursor = min(@pen.cell.step, studio.piece.melody.steps.size - 1)
 
-pub fn press(event: PointerEvent) {
-  if studio.may_draft(event) { @last_press = :waiting(event) }
+pub fn land(event: PointerEvent) {
+  if pointer.may_draft(event) { @press.land(event) }
 }
 
-pub fn accept_press() {
-  :waiting(event) = replace(edit @last_press, :released) else return
-  if not studio.may_draft(event) { return }
-  studio.begin_draft(:melody, event.id)
-  pressed = cell_under(event)
+// A mouse begins its stroke as it goes down.
+pub fn hold() {
+  if @press.hold() is some(landing) { begin_stroke(landing) }
+}
+
+pub fn move(event: PointerEvent) {
+  @press.move(event)
+  if pointer.is_drafting(:melody, event) and cell_under(event) != @pen.cell {
+    write_to(cell_under(event))
+  }
+}
+
+// A finger's tap is a stroke that begins and ends here.
+pub fn lift(event: PointerEvent) {
+  if @press.is_waiting_for(event) and @press.lift() is some(landing) { begin_stroke(landing) }
+  if not pointer.is_drafting(:melody, event) { return }
+  studio.finish_draft()
+  if @pen.will_erase { erase() }
+}
+
+pub fn cancel(event: PointerEvent) {
+  @press.cancel()
+  if pointer.is_drafting(:melody, event) { studio.cancel_draft() }
+}
+
+fn begin_stroke(landing: PointerEvent) {
+  if not pointer.may_draft(landing) { return }
+  studio.begin_draft(:melody, landing.id)
+  pressed = cell_under(landing)
   @pen = Pen {
     cell: pressed,
     will_erase: studio.piece.melody.note_at(pressed.step) == pressed.degree,
   }
 
   if not @pen.will_erase { write_to(pressed) }
-}
-
-pub fn move(event: PointerEvent) {
-  @last_press.follow(event)
-  if studio.is_drafting(:melody, event) and cell_under(event) != @pen.cell {
-    write_to(cell_under(event))
-  }
-}
-
-pub fn release(event: PointerEvent) {
-  if @last_press is :waiting(from) and from.id == event.id { accept_press() }
-  if not studio.is_drafting(:melody, event) { return }
-  studio.finish_draft()
-  if @pen.will_erase { erase() }
-}
-
-pub fn cancel(event: PointerEvent) {
-  @last_press = :released
-  if studio.is_drafting(:melody, event) { studio.cancel_draft() }
 }
 
 fn cell_under(event: PointerEvent) -> Cell {

@@ -1,5 +1,6 @@
 // Drawing a walk, either on the bare floor or by leading a twin around.
 import ../player
+import ../pointer
 import ../rules/room { Spot }
 import ../rules/twin { Name }
 import ../rules/vector { Vector }
@@ -8,12 +9,8 @@ import ./perspective { project, spot_under }
 import ./plotting
 import ./stroke { Stroke }
 
-// A press that moves fewer pixels than this is a click, and mustn't wipe out a walk.
-const click_slack = 6.0
-
-// `pressed_at` is in the screen's pixels. `grip` leads from the pointer to the feet of the twin
-// that it holds, in the picture's units.
-data Pen { pressed_at: Vector, grip: Vector, stroke: Stroke, has_moved: Bool = false }
+// `grip` leads from the pointer to the feet of the twin that it holds, in the picture's units.
+data Pen { landing: PointerEvent, grip: Vector, stroke: Stroke, has_moved: Bool = false }
 
 var pen: Pen? = none
 
@@ -35,13 +32,13 @@ pub fn press(event: PointerEvent) {
   claim never uses studio.change_draft
 
   held = @grabbed.take()
-  if not studio.may_draft(event) { return }
+  if not pointer.may_draft(event) { return }
   point = in_picture(event)
   (name, start) = held else (studio.chosen_twin.name, spot_under(point))
   grip = if held is none { Vector(0.0, 0.0) } else { project(start) - point }
   studio.choose(name)
   studio.begin_draft(:floor, event.id)
-  @pen = Pen { pressed_at: on_screen(event), grip, stroke: Stroke(start) }
+  @pen = Pen { landing: event, grip, stroke: Stroke(start) }
 }
 
 pub fn move(event: PointerEvent) {
@@ -50,18 +47,15 @@ pub fn move(event: PointerEvent) {
   claim never uses Storage.set
   claim never uses studio.choose
 
-  if not studio.is_drafting(:floor, event) { return }
+  if not pointer.is_drafting(:floor, event) { return }
   var moved = @pen else return
-  if not moved.has_moved and moved.pressed_at.distance_to(on_screen(event)) < click_slack { return }
+  if not moved.has_moved and pointer.is_still_a_click(moved.landing, event) { return }
 
   moved.has_moved = true
   moved.stroke.extend(spot_under(in_picture(event) + moved.grip))
   studio.draft_walk(moved.stroke.walk())
   @pen = moved
 }
-
-// Unlike a place in the picture, this doesn't change if the room moves under the pointer.
-fn on_screen(event: PointerEvent) -> Vector { Vector(event.client_x, event.client_y) }
 
 fn in_picture(event: PointerEvent) -> Vector {
   Vector(event.x, event.y) * (perspective.width / event.width)

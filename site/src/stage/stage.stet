@@ -1,4 +1,5 @@
 // The room with the twins in it, and their walks on its floor.
+import ../pointer
 import ../rules/twin { Name }
 import ../studio
 import ../svg
@@ -21,8 +22,8 @@ pub view Stage() {
       aria-label="A slanted room with {studio.piece.twins.size} twins in it"
       on.pointerdown={drawing.press(event)}
       on.pointermove={drawing.move(event)}
-      on.pointerup={if studio.is_drafting(:floor, event) { studio.finish_draft() }}
-      on.pointercancel={if studio.is_drafting(:floor, event) { studio.cancel_draft() }}
+      on.pointerup={if pointer.is_drafting(:floor, event) { studio.finish_draft() }}
+      on.pointercancel={if pointer.is_drafting(:floor, event) { studio.cancel_draft() }}
     >
       <Scenery/>
       if studio.piece.passage.length > 0 { <PassageLine passage={studio.piece.passage}/> }

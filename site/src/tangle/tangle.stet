@@ -59,16 +59,10 @@ pub view Tangle() {
 }
 
 view Timeline() {
-  var press = Press.released
+  var press = Press()
 
   fn seek(event: PointerEvent) {
     player.seek(@layout.time_at(event.x * @layout.width / event.width))
-  }
-
-  fn scrub(event: PointerEvent) {
-    if not pointer.is_down(event) { @press = :released }
-    @press.follow(event)
-    if @press is :dragging { seek(event) }
   }
 
   <svg
@@ -80,18 +74,11 @@ view Timeline() {
     aria-valuemin="0"
     aria-valuemax={room.seconds(@layout.length).round_to(1)}
     aria-valuenow={room.seconds(player.position).round_to(1)}
-    on.pointerdown={@press = if event.button == 0 { :waiting(event) } else { :released }}
-    on.mousedown={
-      :waiting(from) = @press else return
-      @press = :dragging
-      seek(from)
-    }
-    on.pointermove={scrub(event)}
-    on.pointerup={
-      if @press is :waiting(_) { seek(event) }
-      @press = :released
-    }
-    on.pointercancel={@press = :released}
+    on.pointerdown={@press.land(event)}
+    on.mousedown={if @press.hold() is some(landing) { seek(landing) }}
+    on.pointermove={if @press.drag(event) { seek(event) }}
+    on.pointerup={if @press.lift() is not none { seek(event) }}
+    on.pointercancel={@press.cancel()}
     on.keydown.left.prevent={player.seek(player.position - key_stride)}
     on.keydown.right.prevent={player.seek(player.position + key_stride)}
   >
