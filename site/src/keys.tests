@@ -1,10 +1,21 @@
 // Space plays or pauses, unless the keys have brought the focus to a control that it works.
 import test_tabs { BrowserTab, css, open_tab }
-import ./helpers { FakeSpeaker, Reel, Tape, entrances, listen, open_piece, playhead, saved_piece }
+import ./helpers {
+  FakeSpeaker, Reel, Tape, entrances, listen, open_piece, open_trio, playhead, saved_piece, tempos,
+}
 import ./rules/fixtures { crossing_with_eve, swung }
 import ./sound/speaker { Speaker }
 
 with test_tabs, Tape = Reel {}, Speaker = FakeSpeaker {}
+
+test "Space plays and pauses, unless it's pressing a button" {
+  tab = open_trio()
+  tab.press("space")
+  tab.press_in("Stand still", "space")
+  expect tab.is_visible("Pause") and tempos(tab)[0] == "120 bpm"
+  tab.press_in(css("#grid"), "space")
+  expect tab.is_visible("Play")
+}
 
 test "Space after a click plays or pauses, and doesn't press the button again" {
   set_time_limit(120s)

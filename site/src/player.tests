@@ -229,7 +229,7 @@ test "hiding, stalling, a new voice and a pause, all near the meeting, lose no n
   expect Set.of(Tape.heard().filter(it => it.tone.is_marked).map(it => it.time)).size == 1
 }
 
-test "undoing a new walk begins the pass again too" {
+test "undoing a new walk begins the pass again" {
   tab = open_trio()
   tab.click(css(".member.twin-eve"))
   tab.click("Stand still")
@@ -276,15 +276,15 @@ test "on a slow phone, twins who meet on the first note still begin it together"
   expect meetings == List.filled(3, meetings[0])
 }
 
-test "case 8: a setting begins the pass again only if it changes the timing" {
+test "a passage's setting begins the pass again only if it changes the timing" {
   set_time_limit(120s)
   tab = open_piece(crossing(0, 100, 0))
   tab.click("Play")
   listen(1s)
   tab.type("Ease", "3")
   listen(1s)
-  todays = Score(Example.crossing.piece()).parts[0].steps.map(step => step.start / 1000)
-  expect milliseconds(:ada) == todays[..5]
+  with_no_passage = Score(Example.crossing.piece()).parts[0].steps.map(step => step.start / 1000)
+  expect milliseconds(:ada) == with_no_passage[..5]
   opening = pitches(:ada)
   tab.type("Length", "8")
   listen(2s)
@@ -292,7 +292,7 @@ test "case 8: a setting begins the pass again only if it changes the timing" {
 }
 
 // The star is on the last step, so a passage moves no note, and only shortens Eve's last.
-test "a setting that changes only the last step's length begins the pass again too" {
+test "a passage that changes only the last step's length begins the pass again" {
   var piece = trio()
   piece.melody.write(7, 3)
   piece.melody.move_mark(7)
@@ -324,7 +324,7 @@ test "a walk that's drawn under a passage with no step outside it only holds the
   expect pitches(:bob) == tune
 }
 
-test "case 6: the passage's six notes sound together in all three voices" {
+test "the passage's six notes sound together in all three voices" {
   set_time_limit(120s)
   tab = open_piece(crossing_with_eve())
   tab.set_frame_rate(2)
@@ -335,7 +335,7 @@ test "case 6: the passage's six notes sound together in all three voices" {
   for name in [Name.bob, Name.eve] { expect heard_from(name)[24..30].map(it => it.time) == times }
 }
 
-test "case 7: in a passage that fills the melody, each twin plays all 45 notes once" {
+test "in a passage that fills the melody, each twin plays all 45 notes once" {
   set_time_limit(120s)
   (pace, tempo, lasting) = each((50, 40, 76s), (180, 250, 7s))
   var piece = crossing(48, tempo, 8)
@@ -378,7 +378,7 @@ test "a marked note on an off-beat is heard together" {
   expect Set.of(Tape.heard().filter(it => it.tone.is_marked).map(it => it.time)).size == 1
 }
 
-test "swing's case 5: at the quickest, each twin plays all 45 notes" {
+test "at the quickest tempo and the most swing, each twin plays all 45 notes" {
   set_time_limit(120s)
   var piece = swung(crossing(48, 250, 0), 50)
   piece.pace = 180

@@ -108,12 +108,3 @@ test "the question gives both ways that a replaced piece is lost for good" {
   if each(false, true) { tab.reload() } else { other.click("Sway") }
   expect tab.is_disabled("Undo")
 }
-
-test "Space plays and pauses, unless it's pressing a button" {
-  tab = open_trio()
-  tab.press("space")
-  tab.press_in("Stand still", "space")
-  expect tab.is_visible("Pause") and tempos(tab)[0] == "120 bpm"
-  tab.press_in(css("#grid"), "space")
-  expect tab.is_visible("Play")
-}

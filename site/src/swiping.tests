@@ -83,7 +83,7 @@ test "a slider whose touch is interrupted goes back, and can still be set" {
   expect readings(tab)[3] == "1%"
 }
 
-test "a tap on the tangle or the grid acts as it's lifted, where it landed" {
+test "a tap on the tangle or the grid does nothing until it's lifted" {
   set_time_limit(120s)
   tab = open_trio()
   tab.finger_down(css("#tangle"), 150.0, 50.0)

@@ -126,7 +126,7 @@ test "every track has every note, and the marked ones are on one tick" (
 }
 
 // Steps 26 and 28 are rests, so steps 25 to 33 have notes 25 to 31.
-test "case 1: the passage's notes, and the next, each have one tick in both tracks" {
+test "the passage's notes, and the next, each have one tick in both tracks" {
   [ada, bob] = read_tracks(encode(crossing(8, 100, 0))) else panic("there are two twins")
   together =
     List.filled_by(45, i => i + 1).filter(n => ada.notes[n - 1].start == bob.notes[n - 1].start)
@@ -135,7 +135,7 @@ test "case 1: the passage's notes, and the next, each have one tick in both trac
     == [0, 454, 909, 1136, 1363, 1591, 1818]
 }
 
-test "swing's case 1: each note is held until the next is heard, and the last until the end" {
+test "with swing, each note is held until the next is heard, and the last until the end" {
   var piece = swung(Example.blank.piece(), 50)
   piece.pace = 120
   piece.redraw(0, standing_at(500, 500))
@@ -145,8 +145,8 @@ test "swing's case 1: each note is held until the next is heard, and the last un
   expect notes.map(note => note.end - note.start) == [375, 125, 375, 1125, 1875, 125]
 }
 
-// Step 46 has note 44. The ticket allows 20 ms.
-test "swing's case 3: each track swings in its own time" {
+// These are steps 1 to 4, and step 46, which has note 44. The times leave out the room's rounding.
+test "each track swings in its own time" {
   (twin, times) = each((0, [0, 640, 850, 1460, 11_380]), (1, [3650, 3830, 3890, 4080, 14_280]))
   notes = read_tracks(encode(swung(crossing(0, 100, 0), 50)))[twin].notes
   for i, note in notes[..4] + [notes[43]] { expect (note.start - times[i]).abs() <= 20 }

@@ -1,4 +1,3 @@
-// The numbered cases are the ticket's, whose times may be 0.02 s out, and tempos 1 bpm.
 import test_tabs { BrowserTab, css, open_blank_tab, open_tab }
 import ../helpers {
   FakeSpeaker, Reel, Tape, entrances, meeting, open_piece, open_trio, saved_piece, tempos,
@@ -19,12 +18,14 @@ fn shown_settings(tab: BrowserTab) -> List<Text> { tab.texts(css(".setting outpu
 // Each twin's tempos, then each one's entrance, then the meeting and the parting.
 fn figures(tab: BrowserTab) -> Text { (tempos(tab) + entrances(tab) + meeting(tab)).join(", ") }
 
+// These are the figures of "Crossing".
 const no_passage = "69–251 bpm, 69–251 bpm, 0.00 s, 3.65 s, 7.66 s"
-const case_2 = "66–251 bpm, 66–251 bpm, 0.00 s, 3.63 s, 7.94 s, 11.58 s"
+const slow_passage = "66–251 bpm, 66–251 bpm, 0.00 s, 3.63 s, 7.94 s, 11.58 s"
 
-fn open_case_2() -> BrowserTab { open_piece(crossing(8, 50, 3)) }
+// "Crossing", held together for 8 eighths at half the pace, with an ease of 3.
+fn open_slow_passage() -> BrowserTab { open_piece(crossing(8, 50, 3)) }
 
-test "cases 1 and 2: the settings change the figures, and the page says until when" {
+test "the settings change the figures, and the page says until when" {
   tab = open_tab("/")
   tab.click("Pieces")
   tab.click("Crossing")
@@ -34,39 +35,39 @@ test "cases 1 and 2: the settings change the figures, and the page says until wh
   expect figures(tab) == "{no_passage}, 9.48 s"
   set_all(tab, 8, 50, 3)
   expect shown_settings(tab) == ["8 eighths", "50%, 66 bpm", "3 eighths"]
-  expect figures(tab) == case_2
+  expect figures(tab) == slow_passage
   expect tab.texts(css("#parting")) == ["They stay together until 11.58 s."]
   expect saved_piece(tab) == crossing(8, 50, 3)
 }
 
-test "case 3: a new walk leaves the other twin's steps alone, and is one step of Undo" {
-  tab = open_case_2()
+test "a new walk leaves the other twin's steps alone, and is one step of Undo" {
+  tab = open_slow_passage()
   tab.click("Stand still")
   expect figures(tab) == "66–132 bpm, 66–251 bpm, 0.00 s, 1.43 s, 5.74 s, 9.37 s"
   expect saved_piece(tab).tempo_curve(1) == crossing(8, 50, 3).tempo_curve(1)
   tab.click("Undo")
-  expect figures(tab) == case_2
+  expect figures(tab) == slow_passage
 }
 
-test "case 4: Quicker moves the drawn walk and not the line, and a length of 0 leaves no trace" {
-  tab = open_case_2()
+test "Quicker moves the drawn walk and not the line, and a length of 0 leaves no trace" {
+  tab = open_slow_passage()
   tab.click("Quicker")
   expect figures(tab) == "66–280 bpm, 66–251 bpm, 0.00 s, 2.94 s, 7.25 s, 10.89 s"
   expect shown_settings(tab)[1] == "50%, 66 bpm"
   tab.type("Length", "0")
-  expect tempos(tab)[0].ends_with("–280 bpm")  // That's her own walk's, for the ticket's 279.
+  expect tempos(tab)[0].ends_with("–280 bpm")  // That's the quickest step of Ada's own walk.
   tab.click("Slower")
   expect figures(tab) == no_passage
 }
 
 // Steps 26 and 28 are rests, so note 43 is on step 45.
-test "case 5: the passage moves with the star, and what's left out comes back" {
-  tab = open_case_2()
+test "the passage moves with the star, and what's left out comes back" {
+  tab = open_slow_passage()
   tab.click("Meet on note 43")
   expect entrances(tab) + meeting(tab) == ["0.00 s", "1.40 s", "11.54 s", "13.36 s"]
   expect tab.value("Length") == "8" and shown_settings(tab)[0] == "8 eighths"
   tab.click("Meet on note 25")
-  expect figures(tab) == case_2
+  expect figures(tab) == slow_passage
   tab.click("Meet on note 2")
   expect entrances(tab) + meeting(tab) == ["0.00 s", "0.13 s", "0.45 s", "4.09 s"]
 }
@@ -84,8 +85,8 @@ test "no edit to the melody changes a setting, and a new bar gives the passage r
   }
 }
 
-test "case 6: a new twin joins the passage, and a reload or a link gives it all again" {
-  tab = open_case_2()
+test "a new twin joins the passage, and a reload or a link gives it all again" {
+  tab = open_slow_passage()
   tab.click("Add a twin")
   tab.click("Slow down")
   expect entrances(tab) + meeting(tab) == ["0.00 s", "3.63 s", "3.40 s", "7.94 s", "11.58 s"]
@@ -98,7 +99,7 @@ test "case 6: a new twin joins the passage, and a reload or a link gives it all 
   expect (shown_settings(tab), figures(tab)) == before
 }
 
-test "case 7: a passage can fill the melody, at the slowest tempo or the quickest" {
+test "a passage can fill the melody, at the slowest tempo or the quickest" {
   tab = open_piece(crossing(0, 100, 0))
   tab.click("Meet on note 1")
   (pace, tempo, bpm, parting) = each((50, 40, 20, "72.00 s"), (180, 250, 450, "3.20 s"))
@@ -126,7 +127,7 @@ test "the buttons move a setting by one, and stop at its ends" {
 }
 
 test "the arrow keys move a setting by one" {
-  tab = open_case_2()
+  tab = open_slow_passage()
   tab.press_in("Length", "right")
   tab.press_in("Tempo", "left")
   tab.press_in("Ease", "right")
@@ -135,7 +136,7 @@ test "the arrow keys move a setting by one" {
 
 test "a whole drag of a slider, by mouse or by finger, is one step of Undo" {
   set_time_limit(120s)
-  tab = open_case_2()
+  tab = open_slow_passage()
   slider = css("#passage-{each("length", "tempo", "ease")}")
   by_finger = each(false, true)
   box = tab.bounding_box(slider)
@@ -150,12 +151,12 @@ test "a whole drag of a slider, by mouse or by finger, is one step of Undo" {
   }
 
   held = shown_settings(tab)
-  expect held != ["8 eighths", "50%, 66 bpm", "3 eighths"] and figures(tab) == case_2
+  expect held != ["8 eighths", "50%, 66 bpm", "3 eighths"] and figures(tab) == slow_passage
   if by_finger { tab.finger_up() } else { tab.pointer_up() }
-  expect shown_settings(tab) == held and figures(tab) != case_2
+  expect shown_settings(tab) == held and figures(tab) != slow_passage
   tab.click("Undo")
   expect shown_settings(tab) == ["8 eighths", "50%, 66 bpm", "3 eighths"]
-  expect figures(tab) == case_2 and tab.is_disabled("Undo")
+  expect figures(tab) == slow_passage and tab.is_disabled("Undo")
 }
 
 test "six twins and the widest settings fit 1280 by 800" {

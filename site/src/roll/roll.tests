@@ -157,7 +157,7 @@ test "at every length, the buttons take off or put on just the last bar" {
   }
 }
 
-test "bars, scales and Clear" {
+test "the grid follows a new bar, a new scale and Clear" {
   tab = open_trio()
   expect tab.is_disabled("Remove a bar")
   tab.click("Add a bar")

@@ -1,5 +1,4 @@
-// The figures are the ticket's, which allows 0.02 s and 1 bpm. The room rounds spots and sizes,
-// so the ticket's 9.67 s, 179 bpm, 80 bpm and 4.08 s come out as 9.66, 180, 79 and 4.09.
+// The room rounds spots and sizes, so a figure here may be 0.01 s or 1 bpm from the exact one.
 import ./fixtures { Sketch, crossing }
 import ./piece { Piece }
 import ./room { seconds }
@@ -92,7 +91,7 @@ test "a twin walks to the line and back without a jump, even with no ease" {
   for i in 1..path.size { expect path[i - 1].distance_to(path[i]) < 30.0 }
 }
 
-// From here on is a slow model, from the ticket's words and with nothing rounded.
+// From here on is a slow model of the passage as README.md gives it, with nothing rounded.
 fn percent_at(depth: F64) -> F64 { 100.0 * (10_000.0 - 3.0 * depth) / (4000.0 + 3.0 * depth) }
 
 fn find_line(percent: F64) -> F64 {

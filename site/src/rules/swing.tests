@@ -1,5 +1,4 @@
-// The numbered cases are the ticket's, which allows 0.02 s. The room rounds spots and sizes, so the
-// ticket's 14.28, 10.45, 10.22 and 11.13 s each come out a hundredth less.
+// The room rounds spots and sizes, so a time here may be 0.01 s from the exact one.
 import ./examples { Example }
 import ./fixtures { Sketch, crossing, swung, trio }
 import ./passage { Passage }
@@ -18,19 +17,19 @@ fn times(piece: Piece, twin: Int, steps: [Int], decimals: Int = 2) -> Text {
   starts.map(time => seconds(time).to_fixed(decimals)).join(" ")
 }
 
-test "case 3: each twin swings in its own time" {
+test "each twin swings in its own time" {
   piece = swung(Example.crossing.piece(), 50)
   expect times(piece, 0, [1, 2, 3, 4, 46]) == "0.00 0.64 0.85 1.46 11.38"
   expect times(piece, 1, [1, 2, 3, 4, 46]) == "3.65 3.83 3.89 4.08 14.27"
 }
 
-test "case 4: the passage swings at its own tempo, and the ease at each step's" {
+test "the passage swings at its own tempo, and the ease at each step's" {
   steps: List<Int> = [29, 30, 31, 32, 33, 34]
   expect times(swung(crossing(8, 50, 3), 50), 0, steps) == "9.76 10.44 10.67 11.35 11.58 12.08"
   expect times(crossing(8, 50, 3), 0, steps) == "9.76 10.21 10.67 11.12 11.58 11.94"
 }
 
-test "case 5: the quickest steps swing too" {
+test "even the quickest steps swing" {
   var piece = swung(crossing(48, 250, 0), 50)
   piece.pace = 180
   piece.melody.move_mark(0)
@@ -57,8 +56,8 @@ test "a passage that begins on an off-beat ends when it would without swing" {
   expect (Score(piece).meeting, Score(piece).parting) == (2_000_000, some(2_875_000))
 }
 
-// A slow model from the ticket's words: each note's time, counted from the twin's entrance, and
-// then when the twin finishes.
+// A slow model of the swing as README.md gives it: each note's time, counted from the twin's
+// entrance, and then when the twin finishes.
 fn model(piece: Piece, twin: Int) -> List<F64> {
   var moments = List<F64>(), walked = 0.0
   for i, length in swung(piece, 0).tempo_curve(twin) {

@@ -62,7 +62,7 @@ test "every note of every twin is heard to begin, at its pitch and its time" {
   }
 }
 
-test "case 6: each note of the passage begins in all three octaves at once" {
+test "each note of the passage begins in all three octaves at once" {
   set_time_limit(120s)
   samples = download(crossing_with_eve())
   for (step, hertz) in [(0, 523.3), (2, 392.0), (4, 523.3), (5, 415.3), (6, 392.0), (7, 311.1)] {
@@ -75,7 +75,7 @@ test "case 6: each note of the passage begins in all three octaves at once" {
 }
 
 // These are steps 1 to 4 and step 46, for Ada and then for Bob.
-test "swing's case 3: the off-beats begin late, in each twin's own time" {
+test "with swing, the off-beats begin late, in each twin's own time" {
   set_time_limit(120s)
   samples = download(swung(crossing(0, 100, 0), 50))
   for (hertz, time) in [

@@ -135,7 +135,7 @@ test "a star in the huge corner is clear of the words there" {
 }
 
 // Pointing at an element fails if another is in the way.
-test "nothing along the front wall covers those words, even as the twins meet" {
+test "nothing along the front wall covers the huge corner's words, even as the twins meet" {
   set_time_limit(120s)
   tab = open_piece(crowd(List.filled_by(6, i => Spot { x: 1000 - 60 * i, y: 1000 })))
   tab.resize(each(1280, 390), 800)
@@ -153,7 +153,7 @@ fn place_of(tab: BrowserTab, target: Str) -> Text {
 }
 
 // The line runs from 778, 1000 on the front wall to 1000, 778 on the right one.
-test "case 2: the stars are on the line, and so are the twins at 9 s, at twice their size" {
+test "in a passage at half the pace, the stars and the twins are on its line, at twice the size" {
   tab = open_piece(crossing(0, 50, 3))
   drawn = tab.attribute(css(".trail.twin-ada polyline"), "points")
   expect tab.count(css(".line")) == 0 and tab.count(css(".detour")) == 0
@@ -171,7 +171,7 @@ test "case 2: the stars are on the line, and so are the twins at 9 s, at twice t
   }
 }
 
-test "case 7: the twins stay in a corner from first to last" {
+test "a full-length passage at the slowest or the quickest tempo keeps the twins in a corner" {
   (tempo, corner) =
     each((40, "translate(935 528) scale(2.5)"), (250, "translate(205 232) scale(0.4)"))
   var piece = crossing(48, tempo, 8)

@@ -1,4 +1,4 @@
-// The swing's control. The numbered cases are the ticket's.
+// The controls for the swing and the pace.
 import test_tabs { BrowserTab, css, open_blank_tab, open_tab }
 import ../helpers {
   FakeSpeaker, Reel, Tape, entrances, heard_from, listen, meeting, open_on_phone, open_piece,
@@ -28,7 +28,7 @@ fn expect_both_to_play(tab: BrowserTab, times: List<Int>) {
   expect tempos(tab) == ["120 bpm", "120 bpm"]
 }
 
-test "cases 1 and 2: the off-beats are heard late, and one Undo gives back the last swing" {
+test "the off-beats are heard late, and one Undo gives back the last swing" {
   set_time_limit(120s)
   var piece = Example.blank.piece()
   for step in [0, 1, 2, 3, 15] { piece.melody.write(step, 5) }
@@ -53,7 +53,7 @@ fn curves_and_walks(tab: BrowserTab) -> List<Text> {
   })
 }
 
-test "case 3: swing changes no walk, no tempo curve and no tempo that's shown" {
+test "swing changes no walk, no tempo curve and no tempo that's shown" {
   tab = open_piece(Example.crossing.piece())
   before = curves_and_walks(tab)
   tab.type("Swing", "50")
@@ -62,7 +62,7 @@ test "case 3: swing changes no walk, no tempo curve and no tempo that's shown" {
   expect entrances(tab) + meeting(tab) == ["0.00 s", "3.65 s", "7.66 s"]
 }
 
-test "case 4: a reload or a link gives the same swing, passage and times" {
+test "a reload or a link gives the same swing, passage and times" {
   tab = open_piece(crossing(8, 50, 3))
   tab.type("Swing", "50")
   threads = tab.attribute(css(".thread.twin-ada polyline"), "points")
@@ -76,7 +76,7 @@ test "case 4: a reload or a link gives the same swing, passage and times" {
   }
 }
 
-test "case 6: a new swing begins the pass again" {
+test "a new swing begins the pass again" {
   set_time_limit(120s)
   tab = open_piece(Example.crossing.piece())
   tab.click("Play")
@@ -88,7 +88,7 @@ test "case 6: a new swing begins the pass again" {
   expect milliseconds(:ada, opening.size).map(time => (time + 5) / 10) == [0, 57, 85]
 }
 
-test "it does so even if there's no note on an off-beat" {
+test "a new swing begins the pass again even if there's no note on an off-beat" {
   var piece = trio()
   for step in [1, 3] { piece.melody.erase(step) }
   tab = open_piece(piece)
@@ -99,7 +99,7 @@ test "it does so even if there's no note on an off-beat" {
   expect pitches(:eve) == [48, 48]
 }
 
-test "case 6: an old link opens with no swing, even in place of a piece that has some" {
+test "an old link opens with no swing, even in place of a piece that has some" {
   tab = open_piece(swung(trio(), 33))
   tab.visit("/#{link_before_swing}")
   tab.click("Replace")
