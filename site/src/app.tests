@@ -1,5 +1,6 @@
-import test_tabs { css, open_blank_tab, open_tab }
-import ./helpers { entrances, open_example, point_at_cell, tempos }
+import test_tabs { css, open_tab }
+import ./helpers { entrances, open_example, open_on_phone, open_piece, point_at_cell, tempos }
+import ./rules/fixtures { crossing, swung }
 
 with test_tabs
 
@@ -28,11 +29,23 @@ test "the README's first piece comes out as it says" {
   expect tab.texts(css("#meeting")) == ["They meet on note 5 at 2.86 s."]
 }
 
+test "six twins and the longest figures fit 1280 by 800, with the swing beside the pace" {
+  set_time_limit(120s)
+  (length, pace, mark, swing) =
+    each((0, 132, 24, 0), (48, 132, 24, 0), (48, 50, 45, 50), (48, 180, 45, 50))
+  var piece = swung(crossing(length, 250, 8), swing)
+  piece.pace = pace
+  piece.melody.move_mark(mark)
+  tab = open_piece(piece)
+  tab.resize(1280, 800)
+  for _ in 0..4 { tab.click("Add a twin") }
+  expect tab.bounding_box("Swing").y.is_near(tab.bounding_box("Pace").y, 2.0)
+  expect tab.bounding_box(css(".page")).height <= 800.0
+  expect not tab.overflows_horizontally(css("html"))
+}
+
 test "the page fits a phone, and a tap writes a note" {
-  tab = open_blank_tab()
-  tab.add_touch_screen()
-  tab.resize(360, 1800)
-  tab.visit("/")
+  tab = open_on_phone(360, height: 1800)
   expect not tab.overflows_horizontally(css("html"))
   tab.scroll_by(css(".scroller"), -1000.0, 0.0)
   tab.finger_down(css("#grid"), 5.0, 5.0)

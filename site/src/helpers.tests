@@ -52,6 +52,13 @@ pub fn heard_from(name: Name) -> List<Sounding> { Tape.heard().filter(it => it.t
 
 pub fn pitches(name: Name) -> List<Int> { heard_from(name).map(it => it.tone.pitch) }
 
+// When a twin's notes were heard, counted from the first note that anyone played. To count from a
+// later one, give how many to skip.
+pub fn milliseconds(name: Name, skipping: Int = 0) -> List<Int> {
+  heard = Tape.heard()[skipping..]
+  heard.filter(it => it.tone.twin == name).map(it => (it.time - heard[0].time) / 1000)
+}
+
 pub fn open_trio() -> BrowserTab { open_piece(trio()) }
 
 pub fn open_piece(piece: Piece) -> BrowserTab {
@@ -62,11 +69,11 @@ pub fn open_piece(piece: Piece) -> BrowserTab {
   tab
 }
 
-// A fresh browser with a touch screen, which shows "Eye to eye".
-pub fn open_on_phone(width: Int) -> BrowserTab {
+// A fresh browser in a narrow window, which shows "Eye to eye".
+pub fn open_on_phone(width: Int, height: Int = 800, has_touch_screen: Bool = true) -> BrowserTab {
   tab = open_blank_tab()
-  tab.add_touch_screen()
-  tab.resize(width, 800)
+  if has_touch_screen { tab.add_touch_screen() }
+  tab.resize(width, height)
   tab.visit("/")
   tab.set_frame_rate(20)
   tab
@@ -85,6 +92,14 @@ pub fn point_at_cell(tab: BrowserTab, step: Int, degree: Int, step_count: Int) {
     grid.width * (F64(step) - 0.5) / F64(step_count),
     grid.height * (11.5 - F64(degree)) / 12.0,
   )
+}
+
+// Gives the address to open, without its site.
+pub fn copied_link(tab: BrowserTab) -> Text {
+  tab.click("Share")
+  tab.click("Copy a link")
+  copied = tab.copied() else panic("nothing was copied")
+  "/#{copied.cut('#').1 else ""}"
 }
 
 pub fn saved_piece(tab: BrowserTab) -> Piece {
@@ -107,6 +122,12 @@ pub fn meeting(tab: BrowserTab) -> List<Text> {
 }
 
 pub fn tempos(tab: BrowserTab) -> List<Text> { tab.texts(css(".member .tempos")) }
+
+// Each twin's tempos, then each one's entrance, then the meeting and the parting.
+pub fn figures(tab: BrowserTab) -> Text { (tempos(tab) + entrances(tab) + meeting(tab)).join(", ") }
+
+// What the sliders read: the passage's length, tempo and ease, then the swing and the pace.
+pub fn readings(tab: BrowserTab) -> List<Text> { tab.texts(css("output")) }
 
 // In seconds, to a tenth.
 pub fn playhead(tab: BrowserTab) -> F64 {

@@ -1,7 +1,7 @@
 import test_tabs { css, open_tab, wait }
 import ./helpers {
-  FakeSpeaker, Reel, Sounding, Tape, entrances, heard_from, listen, open_example, open_piece,
-  open_trio, pitches, playhead, tempos,
+  FakeSpeaker, Reel, Sounding, Tape, entrances, heard_from, listen, milliseconds, open_example,
+  open_piece, open_trio, pitches, playhead, tempos,
 }
 import ./rules/examples { Example }
 import ./rules/fixtures { crossing, crossing_with_eve, swung, trio }
@@ -12,12 +12,6 @@ import ./rules/twin { Name }
 with test_tabs, Tape = Reel {}, Speaker = FakeSpeaker {}
 
 const tune: List<Int> = [60, 62, 64, 67, 69]
-
-// When a twin's notes were heard, counted from the first note that anyone played.
-fn milliseconds(name: Name) -> List<Int> {
-  first = Tape.heard()[0].time
-  heard_from(name).map(it => (it.time - first) / 1000)
-}
 
 fn expect_each_twin_played(notes: List<Int>) {
   expect pitches(:ada) == notes.map(pitch => pitch + 12)

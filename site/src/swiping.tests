@@ -3,7 +3,8 @@ import json
 import random
 import test_tabs { BrowserTab, css }
 import ./helpers {
-  FakeSpeaker, Reel, Tape, listen, open_example, open_on_phone, open_trio, playhead, saved_piece,
+  FakeSpeaker, Reel, Tape, listen, open_example, open_on_phone, open_trio, playhead, readings,
+  saved_piece,
 }
 import ./rules/fixtures { trio }
 import ./rules/score { Score }
@@ -13,8 +14,6 @@ import ./sound/speaker { Speaker }
 with test_tabs, Tape = Reel {}, Speaker = FakeSpeaker {}
 
 fn scrolled(tab: BrowserTab) -> F64 { -tab.bounding_box(css(".page")).y }
-
-fn readings(tab: BrowserTab) -> List<Text> { tab.texts(css("output")) }
 
 const untouched: List<Text> = ["0 eighths", "100%, 116 bpm", "0 eighths", "0%", "116 bpm"]
 

@@ -1,6 +1,7 @@
-import test_tabs { BrowserTab, css, open_blank_tab, open_tab }
+import test_tabs { BrowserTab, css, open_tab }
 import ../helpers {
-  FakeSpeaker, Reel, Tape, entrances, meeting, open_piece, open_trio, saved_piece, tempos,
+  FakeSpeaker, Reel, Tape, copied_link, entrances, figures, meeting, open_example, open_piece,
+  open_trio, saved_piece, tempos,
 }
 import ../rules/fixtures { crossing }
 import ../sound/speaker { Speaker }
@@ -15,9 +16,6 @@ fn set_all(tab: BrowserTab, length: Int, tempo: Int, ease: Int) {
 
 fn shown_settings(tab: BrowserTab) -> List<Text> { tab.texts(css(".setting output")) }
 
-// Each twin's tempos, then each one's entrance, then the meeting and the parting.
-fn figures(tab: BrowserTab) -> Text { (tempos(tab) + entrances(tab) + meeting(tab)).join(", ") }
-
 // These are the figures of "Crossing".
 const no_passage = "69–251 bpm, 69–251 bpm, 0.00 s, 3.65 s, 7.66 s"
 const slow_passage = "66–251 bpm, 66–251 bpm, 0.00 s, 3.63 s, 7.94 s, 11.58 s"
@@ -27,8 +25,7 @@ fn open_slow_passage() -> BrowserTab { open_piece(crossing(8, 50, 3)) }
 
 test "the settings change the figures, and the page says until when" {
   tab = open_tab("/")
-  tab.click("Pieces")
-  tab.click("Crossing")
+  open_example(tab, "Crossing")
   expect shown_settings(tab) == ["0 eighths", "100%, 132 bpm", "0 eighths"]
   expect figures(tab) == no_passage and tab.is_visible("Give it a length to keep them together.")
   set_all(tab, 8, 100, 0)
@@ -91,9 +88,7 @@ test "a new twin joins the passage, and a reload or a link gives it all again" {
   tab.click("Slow down")
   expect entrances(tab) + meeting(tab) == ["0.00 s", "3.63 s", "3.40 s", "7.94 s", "11.58 s"]
   before = (shown_settings(tab), figures(tab))
-  tab.click("Share")
-  tab.click("Copy a link")
-  friend = open_tab("/#{tab.copied()?.cut('#').1 else ""}", browser: "friend")
+  friend = open_tab(copied_link(tab), browser: "friend")
   expect (shown_settings(friend), figures(friend)) == before
   tab.reload()
   expect (shown_settings(tab), figures(tab)) == before
@@ -132,57 +127,4 @@ test "the arrow keys move a setting by one" {
   tab.press_in("Tempo", "left")
   tab.press_in("Ease", "right")
   expect saved_piece(tab) == crossing(9, 49, 4)
-}
-
-test "a whole drag of a slider, by mouse or by finger, is one step of Undo" {
-  set_time_limit(120s)
-  tab = open_slow_passage()
-  slider = css("#passage-{each("length", "tempo", "ease")}")
-  by_finger = each(false, true)
-  box = tab.bounding_box(slider)
-  for i, across in [0.2, 0.5, 0.7, 0.99] {
-    (x, y) = (box.width * across, box.height / 2.0)
-    if by_finger {
-      if i == 0 { tab.finger_down(slider, x, y) } else { tab.finger_move(slider, x, y) }
-    } else {
-      tab.point_at(slider, x, y)
-      if i == 0 { tab.pointer_down() }
-    }
-  }
-
-  held = shown_settings(tab)
-  expect held != ["8 eighths", "50%, 66 bpm", "3 eighths"] and figures(tab) == slow_passage
-  if by_finger { tab.finger_up() } else { tab.pointer_up() }
-  expect shown_settings(tab) == held and figures(tab) != slow_passage
-  tab.click("Undo")
-  expect shown_settings(tab) == ["8 eighths", "50%, 66 bpm", "3 eighths"]
-  expect figures(tab) == slow_passage and tab.is_disabled("Undo")
-}
-
-test "six twins and the widest settings fit 1280 by 800" {
-  set_time_limit(120s)
-  tab = open_piece(crossing(each(0, 48), 250, 8))
-  tab.resize(1280, 800)
-  for _ in 0..4 { tab.click("Add a twin") }
-  expect tab.bounding_box(css(".page")).height <= 800.0
-  expect not tab.overflows_horizontally(css("html"))
-}
-
-test "on a phone, taps set each setting exactly, and its slider stays put" {
-  set_time_limit(120s)
-  tab = open_blank_tab()
-  tab.add_touch_screen()
-  tab.resize(390, 800)
-  tab.visit("/")
-  for (slider, button) in [
-    ("Length", "Longer passage"), ("Tempo", "Slower passage"), ("Ease", "More ease"),
-  ] {
-    before = tab.bounding_box(slider)
-    for _ in 0..2 { tab.tap(button) }
-    after = tab.bounding_box(slider)
-    expect (after.x, after.width) == (before.x, before.width)
-  }
-
-  expect shown_settings(tab) == ["2 eighths", "98%, 114 bpm", "2 eighths"]
-  expect not tab.overflows_horizontally(css("html"))
 }

@@ -1,9 +1,9 @@
 import json
-import test_tabs { BrowserTab, css, open_blank_tab, open_tab }
+import test_tabs { BrowserTab, css, open_tab }
 import ../formats/link
 import ../helpers {
-  FakeSpeaker, Reel, Tape, entrances, listen, open_example, open_piece, open_trio, pitches,
-  point_at_cell, saved_piece,
+  FakeSpeaker, Reel, Tape, entrances, listen, open_example, open_on_phone, open_piece, open_trio,
+  pitches, point_at_cell, saved_piece,
 }
 import ../rules/examples { Example }
 import ../rules/fixtures { swung, trio }
@@ -221,14 +221,6 @@ test "whichever key is pressed, its step is brought into sight" {
   }
 }
 
-// With a touch screen, the steps are wider.
-fn blank_phone(is_touched: Bool) -> BrowserTab {
-  tab = open_blank_tab()
-  if is_touched { tab.add_touch_screen() }
-  tab.resize(390, 700)
-  tab
-}
-
 // The melody is below the first screen, so showing it would move the page.
 fn expect_star_in_sight(tab: BrowserTab) {
   expect_in_sight(tab, ".stars :checked")
@@ -236,9 +228,9 @@ fn expect_star_in_sight(tab: BrowserTab) {
   expect tab.bounding_box(css(".page")).y == 0.0
 }
 
+// With a touch screen, the steps are wider.
 test "on a phone, Eye to eye opens with its star in sight" {
-  tab = blank_phone(each(false, true))
-  tab.visit("/")
+  tab = open_on_phone(390, height: 700, has_touch_screen: each(false, true))
   expect_star_in_sight(tab)
   open_example(tab, "Empty room")
   tab.press_in(css("#grid"), "up")
@@ -262,8 +254,7 @@ type Arrival = saved | recovered | linked_at_load | linked_later
 test "however a piece arrives, and wherever its star is, the star is in sight" {
   set_time_limit(120s)
   arrival = Arrival.all[each(0..Arrival.all.size)]
-  tab = blank_phone(true)
-  tab.visit("/")
+  tab = open_on_phone(390, height: 700)
   for step in [47, 0, 20] {
     piece = starred_at(step)
     tab.store(:unsent, "piece", if arrival == :saved { json.encode(piece) } else { none })

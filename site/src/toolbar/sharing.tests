@@ -1,20 +1,12 @@
 import test_tabs { css, open_tab }
 import ../formats/midi
-import ../helpers { entrances, open_trio, tempos }
+import ../helpers { copied_link, entrances, open_trio, tempos }
 import ../rules/fixtures { trio }
 
 with test_tabs
 
-fn link_to_trio() -> Text {
-  tab = open_trio()
-  tab.click("Share")
-  tab.click("Copy a link")
-  copied = tab.copied() else panic("nothing was copied")
-  "/#{copied.cut('#').1 else ""}"
-}
-
 test "a friend gets the piece from its link, and a reload keeps what they change" {
-  friend = open_tab(link_to_trio(), browser: "friend")
+  friend = open_tab(copied_link(open_trio()), browser: "friend")
   expect entrances(friend) == ["2.10 s", "1.50 s", "0.00 s"]
   friend.click("Stand still")
   friend.reload()
@@ -26,9 +18,9 @@ test "a link doesn't replace a friend's own piece unless they agree" {
   friend.click("Add a twin")
   is_in_new_tab = each(true, false)
   if is_in_new_tab {
-    friend = open_tab(link_to_trio(), browser: "friend")
+    friend = open_tab(copied_link(open_trio()), browser: "friend")
   } else {
-    friend.visit(link_to_trio())
+    friend.visit(copied_link(open_trio()))
   }
 
   (answer, twin_count) = each(("Cancel", 5), ("Replace", 3))
