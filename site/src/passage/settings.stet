@@ -1,7 +1,7 @@
 // The passage's three settings, and how long they keep the twins together.
 import ../rules/melody { most_steps }
 import ../rules/passage { Passage, longest_ease, quickest_tempo, slowest_tempo }
-import ../slider { Slider }
+import ../slider { Buttons, Slider }
 import ../studio
 import ../rules/room
 
@@ -43,9 +43,8 @@ pub view PassageSettings() {
         current={setting.value_in(studio.piece.passage)}
         least={setting.least}
         most={setting.most}
-        less={setting.less}
-        more={setting.more}
         describe={number => setting.describe(number)}
+        buttons={Buttons { less: setting.less, more: setting.more }}
         on.set={setting.set(value)}
       />
     }

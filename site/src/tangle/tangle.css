@@ -17,14 +17,9 @@ text { fill: var(--twin, var(--muted-foreground)); font-size: 11px }
 footer { --gap: 4px 12px; min-height: 28px }
 footer p { flex: 1 1 9em; margin: 0; font-size: 13px; line-height: 14px }
 footer b { color: var(--gold); white-space: nowrap }
-.swing { --output-width: 2.4em; flex: 1 1 170px; max-width: 240px }
-.pace { --gap: 2px }
-.pace .track { width: 9em }
-.pace output { min-width: 4.2em; font-variant-numeric: tabular-nums; text-align: right }
 
 @media (max-width: 760px) {
-  footer p, .swing, .pace { flex-basis: 100%; max-width: none }
-  .pace .track { flex: 1 }
+  footer p { flex-basis: 100%; max-width: none }
 }
 
 @media (forced-colors: active) {

@@ -3,12 +3,11 @@ import ../player
 import ../pointer { Press }
 import ../rules/room { in_seconds, second }
 import ../rules/score { Part }
-import ../rules/swing { most_swing }
 import ../rules/twin { Name }
-import ../slider { Slider, Track }
 import ../studio
 import ../svg
 import ./chart { Chart }
+import ./swing_and_pace { SwingAndPace }
 
 const key_stride = second / 4
 
@@ -41,19 +40,7 @@ pub view Tangle() {
         " at "
         <b>{in_seconds(studio.score.meeting)}</b> "."
       </p>
-      <Slider
-        class="swing"
-        input_id="swing"
-        label="Swing"
-        current={studio.piece.swing}
-        least={0}
-        most={most_swing}
-        less="Less swing"
-        more="More swing"
-        describe={percent => "{percent}%"}
-        on.set={studio.change(piece => piece.swing = value)}
-      />
-      <PaceSlider/>
+      <SwingAndPace/>
     </footer>
   </section>
 }
@@ -127,23 +114,4 @@ view Thread(name: Name, part: Part, lane_y: F64) {
       </g>
     }
   </g>
-}
-
-// The pace is only set when the slider is let go, since each change begins the pass again.
-view PaceSlider() {
-  var held_at: Int? = none
-
-  <div class="row end pace">
-    <label for="pace">"Pace"</label>
-    <Track
-      class="track"
-      id="pace"
-      current={studio.piece.pace}
-      least={room.slowest_pace}
-      most={room.quickest_pace}
-      held_at={edit @held_at}
-      on.set={studio.change(piece => piece.pace = value)}
-    />
-    <output>"{@held_at else studio.piece.pace} bpm"</output>
-  </div>
 }

@@ -1,4 +1,3 @@
-// The controls for the swing and the pace.
 import test_tabs { BrowserTab, css, open_tab }
 import ../helpers {
   FakeSpeaker, Reel, Tape, copied_link, entrances, heard_from, listen, meeting, milliseconds,
