@@ -63,10 +63,11 @@ view Grid(tune: Melody, scale: Scale, passage: Passage) {
       }
     }
     if passage.length > 0 {
+      span = passage.span(tune)
       <div
         class="together"
-        style.grid-column-start={tune.mark + 1}
-        style.grid-column-end={tune.mark + passage.steps_within(tune) + 1}
+        style.grid-column-start={span.first + 1}
+        style.grid-column-end={span.end + 1}
       ></div>
     }
     <div class="meeting" style.grid-column={tune.mark + 1}></div>

@@ -18,9 +18,29 @@ pub type Ease = Int where 0 <= it <= longest_ease
 pub data Passage { length: Length = 0, tempo: Tempo = 100, ease: Ease = 0 }
 pub Passage is Json
 
-// How many of its steps the melody has room for.
-pub fn Passage.steps_within(self, melody: Melody) -> Int {
-  min(@length, melody.steps.size - melody.mark)
+// A run of the melody's steps, which includes `first` but not `end`. Steps count from 0.
+pub data Span { first: Int, end: Int }
+
+// The passage's steps, as far as the melody has room for them.
+pub fn Passage.span(self, melody: Melody) -> Span {
+  Span { first: melody.mark, end: min(melody.mark + @length, melody.steps.size) }
+}
+
+// The steps in which a twin may be off its own walk: the passage, its ease, and one more on each
+// side, in which it sets off and comes back.
+pub fn Passage.detour(self, melody: Melody) -> Span {
+  Span { first, end } = @span(melody)
+  Span { first: max(first - @ease - 1, 0), end: min(end + @ease + 1, melody.steps.size) }
+}
+
+// This is 1 for the step on either side of the span, and 0 or less for one within it.
+fn Span.steps_away(self, step: Int) -> Int { max(@first - step, step - (@end - 1)) }
+
+// The same for a twin who's part way through a step. The two agree in the middle of each step
+// outside the span, so this falls from 1 to 0 in the half step next to it.
+fn Span.steps_away_at(self, steps_taken: F64) -> F64 {
+  gap = max(F64(@first) - steps_taken, steps_taken - F64(@end))
+  min(2.0 * gap, gap + 0.5)
 }
 
 // This comes from the tempo and not from the line, whose rounding would add up over many steps.
@@ -67,8 +87,9 @@ pub fn Passage.tempo_curve(self, walk: Walk, melody: Melody, pace: Pace) -> List
   own = walk.tempo_curve(melody.steps.size, pace)
   if @length == 0 { return own }
 
+  span = @span(melody)
   List.filled_by(own.size, step => {
-    away = max(melody.mark - step, step - (melody.mark + @length - 1))
+    away = span.steps_away(step)
     if away <= 0 {
       @step_time(pace)
     } else if away <= @ease {
@@ -101,11 +122,7 @@ pub fn Passage.spot_at(self, walk: Walk, melody: Melody, fraction: F64) -> Spot 
   own = walk.spot_at(fraction)
   if @length == 0 { return own }
 
-  steps_taken = fraction * F64(melody.steps.size)
-  gap = max(F64(melody.mark) - steps_taken, steps_taken - F64(melody.mark + @length))
-
-  // The nearest step's middle is one step away, though it's only half a step from the edge.
-  away = min(2.0 * gap, gap + 0.5)
+  away = @span(melody).steps_away_at(fraction * F64(melody.steps.size))
   share = (1.0 - away / F64(@ease + 1)).clamp(0.0, 1.0)
   depth = F64(own.depth()) + F64(@line() - own.depth()) * share
   own.at_depth(depth.round().to_int_clamped(0, 2 * room.floor_width))

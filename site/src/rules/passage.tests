@@ -46,6 +46,21 @@ test "an ease that begins before the melody does is cut short, and not squeezed"
   expect bpm(piece, 0, 1, 1) == [67] and bpm(piece, 1, 1, 1) == [93]
 }
 
+test "a passage's span and its detour stop at the melody's ends" {
+  var piece = crossing(8, 50, 3)
+  (mark, span, detour) =
+    each((24, (24, 32), (20, 36)), (1, (1, 9), (0, 13)), (44, (44, 48), (40, 48)))
+  piece.melody.move_mark(mark)
+  expect piece.passage.span(piece.melody) == Span { first: span.0, end: span.1 }
+  expect piece.passage.detour(piece.melody) == Span { first: detour.0, end: detour.1 }
+}
+
+test "a step outside a span is as far away as a twin who's in the middle of it" {
+  span = Span { first: 4, end: 7 }
+  (step, away) = each((0, 4), (3, 1), (7, 1), (9, 3))
+  expect span.steps_away(step) == away and span.steps_away_at(F64(step) + 0.5) == F64(away)
+}
+
 test "the line is where a twin has the passage's tempo" {
   expect [250, 100, 50, 40].map(tempo => Passage { tempo }.line()) == [0, 1000, 1778, 2000]
   for tempo in slowest_tempo..=quickest_tempo {

@@ -83,9 +83,8 @@ pub fn Score.new(piece: Piece) -> Score {
     curves.size,
     i => Part(piece.melody, curves[i], piece.swing, meeting - approaches[i]),
   )
-  together = piece.passage.steps_within(piece.melody)
-  if together == 0 { return Score { parts, meeting, parting: none } }
-  Score { parts, meeting, parting: parts[0].steps[piece.melody.mark + together - 1].end() }
+  if piece.passage.length == 0 { return Score { parts, meeting, parting: none } }
+  Score { parts, meeting, parting: parts[0].steps[piece.passage.span(piece.melody).end - 1].end() }
 }
 
 // How long after its entrance a twin begins this step.

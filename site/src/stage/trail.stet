@@ -52,10 +52,9 @@ pub view Trail(twin: Twin, melody: Melody, passage: Passage, swing: Swing, is_ch
 }
 
 view Detour(walk: Walk, melody: Melody, passage: Passage) {
-  first = max(melody.mark - passage.ease - 1, 0)
-  end = min(melody.mark + passage.length + passage.ease + 1, melody.steps.size)
-  points = List.filled_by((end - first) * detour_points_per_step + 1, i => {
-    steps_taken = F64(first) + F64(i) / F64(detour_points_per_step)
+  span = passage.detour(melody)
+  points = List.filled_by((span.end - span.first) * detour_points_per_step + 1, i => {
+    steps_taken = F64(span.first) + F64(i) / F64(detour_points_per_step)
     project(passage.spot_at(walk, melody, steps_taken / F64(melody.steps.size)))
   })
 
