@@ -3,7 +3,6 @@
 import json { Json }
 import ./melody { Melody, most_steps }
 import ./room { Depth, Micros, Pace, Spot }
-import ./swing { Swing, percent_late }
 import ./walk { Walk }
 
 pub const slowest_tempo = 40
@@ -126,10 +125,4 @@ pub fn Passage.spot_at(self, walk: Walk, melody: Melody, fraction: F64) -> Spot 
   share = (1.0 - away / F64(@ease + 1)).clamp(0.0, 1.0)
   depth = F64(own.depth()) + F64(@line() - own.depth()) * share
   own.at_depth(depth.round().to_int_clamped(0, 2 * room.floor_width))
-}
-
-// Where a twin is as it plays this step's note. It walks on while it waits for a swung one.
-pub fn Passage.footprint(self, walk: Walk, melody: Melody, swing: Swing, step: Int) -> Spot {
-  steps_taken = F64(step) + F64(percent_late(swing, step)) / 100.0
-  @spot_at(walk, melody, steps_taken / F64(melody.steps.size))
 }

@@ -1,5 +1,5 @@
 // The room rounds spots and sizes, so a figure here may be 0.01 s or 1 bpm from the exact one.
-import ./fixtures { Sketch, crossing }
+import ./fixtures { Sketch, crossing, swung }
 import ./piece { Piece }
 import ./room { seconds }
 import ./score { Score }
@@ -86,8 +86,9 @@ test "a twin is on the line from its star to the passage's end, and on its own w
 ) {
   piece = sketch.piece()
   (passage, tune, walk) = (piece.passage, piece.melody, piece.twins[0].walk)
+  course = swung(piece, 0).course(piece.twins[0])
   for step in 0..=tune.steps.size {
-    footprint = passage.footprint(walk, tune, 0, step)
+    footprint = course.footprint(step)
     gap = max(tune.mark - step, step - tune.mark - passage.length)
     if passage.length == 0 or gap > passage.ease {
       expect footprint == walk.spot_at(F64(step) / F64(tune.steps.size))

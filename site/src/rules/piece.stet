@@ -1,5 +1,6 @@
 // All that the composer decides. The entrances aren't here, since they follow from it.
 import json { Json }
+import ./course { Course }
 import ./melody { Melody }
 import ./passage { Passage }
 import ./room { Micros, Pace }
@@ -48,6 +49,10 @@ pub fn Piece.tempo_curve(self, index: Int) -> List<Micros> {
   require 0 <= index < @twins.size
 
   @passage.tempo_curve(@twins[index].walk, @melody, @pace)
+}
+
+pub fn Piece.course(self, twin: Twin) -> Course {
+  Course { walk: twin.walk, melody: @melody, passage: @passage, swing: @swing }
 }
 
 pub fn Piece.redraw(edit self, index: Int, walk: Walk) {

@@ -47,7 +47,7 @@ spec fn sounds(tone: Tone, step: Step, piece: Piece, twin: Twin) -> Bool {
 fn sung(piece: Piece, index: Int, part: Part, step: Step) -> Tone {
   twin = piece.twins[index]
   degree = step.note else panic("the rests were left out")
-  spot = piece.passage.footprint(twin.walk, piece.melody, piece.swing, step.index)
+  spot = piece.course(twin).footprint(step.index)
   Tone {
     twin: twin.name,
     instrument: twin.instrument,

@@ -29,10 +29,8 @@ pub view Stage() {
       if studio.piece.passage.length > 0 { <PassageLine passage={studio.piece.passage}/> }
       for twin in studio.piece.twins.sorted_by(twin => twin.name == @chosen) {
         <Trail
-          twin={twin}
-          melody={studio.piece.melody}
-          passage={studio.piece.passage}
-          swing={studio.piece.swing}
+          name={twin.name}
+          course={studio.piece.course(twin)}
           is_chosen={twin.name == @chosen}
         />
       }

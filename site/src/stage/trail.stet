@@ -1,8 +1,8 @@
+import ../rules/course { Course }
 import ../rules/melody { Melody }
 import ../rules/passage { Passage }
 import ../rules/room { Spot, floor_width }
-import ../rules/swing { Swing }
-import ../rules/twin { Twin }
+import ../rules/twin { Name }
 import ../rules/walk { Walk, leg_count }
 import ../svg
 import ./perspective { project, standing_at }
@@ -27,30 +27,27 @@ pub view PassageLine(passage: Passage) {
 
 // A walk as it was drawn, and any detour from it to the passage's line. There's a footprint where
 // each note is played, and a star at the marked one.
-pub view Trail(twin: Twin, melody: Melody, passage: Passage, swing: Swing, is_chosen: Bool) {
-  <g class="trail twin-{twin.name.name}" class.chosen={is_chosen}>
-    <polyline points={svg.points(twin.walk.spots.map(project))}/>
-    <Arrowhead walk={twin.walk}/>
-    if passage.length > 0 {
-      <Detour walk={twin.walk} melody={melody} passage={passage}/>
+pub view Trail(name: Name, course: Course, is_chosen: Bool) {
+  <g class="trail twin-{name.name}" class.chosen={is_chosen}>
+    <polyline points={svg.points(course.walk.spots.map(project))}/>
+    <Arrowhead walk={course.walk}/>
+    if course.passage.length > 0 {
+      <Detour walk={course.walk} melody={course.melody} passage={course.passage}/>
     }
-    for step, note in melody.steps key step {
+    for step, note in course.melody.steps key step {
       if note is not none {
-        <ellipse
-          rx="4.5"
-          ry="3"
-          transform={standing_at(passage.footprint(twin.walk, melody, swing, step))}
-        />
+        <ellipse rx="4.5" ry="3" transform={standing_at(course.footprint(step))}/>
       }
     }
     <polygon
       class="star"
       points={svg.star}
-      transform="{standing_at(passage.footprint(twin.walk, melody, swing, melody.mark))} scale(1.5)"
+      transform="{standing_at(course.footprint(course.melody.mark))} scale(1.5)"
     />
   </g>
 }
 
+// This doesn't take the whole course, since a new swing needn't draw it again.
 view Detour(walk: Walk, melody: Melody, passage: Passage) {
   span = passage.detour(melody)
   points = List.filled_by((span.end - span.first) * detour_points_per_step + 1, i => {

@@ -31,7 +31,7 @@ fn walker_now(i: Int) -> Walker {
   }
 
   now = pose.at(studio.score.parts[i], player.position)
-  spot = studio.piece.passage.spot_at(twin.walk, studio.piece.melody, now.progress)
+  spot = studio.piece.course(twin).spot_at(now.progress)
   Walker { name: twin.name, spot, pose: now }
 }
 
@@ -71,8 +71,7 @@ view Ripples(twin: Twin, part: Part) {
   for step in part.steps key step.index {
     glow = afterglow(player.position - step.onset, ripple_lasts)
     if step.note is none or glow == 0.0 { continue }
-    footprint =
-      studio.piece.passage.footprint(twin.walk, studio.piece.melody, studio.piece.swing, step.index)
+    footprint = studio.piece.course(twin).footprint(step.index)
     radius = 62.0 - 48.0 * glow * glow
     <ellipse
       class="ripple twin-{twin.name.name}"
