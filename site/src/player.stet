@@ -81,7 +81,7 @@ pub action audition(degree: Degree, length: Micros) {
   @last_audition = now
 
   twin = studio.chosen_twin
-  pitch = studio.piece.scale.pitch(degree) + twin.register.semitones
+  pitch = twin.pitch(studio.piece.scale, degree)
   Speaker.play(
     Tone { twin: twin.name, instrument: twin.instrument, pitch, length },
     now + second / 50,

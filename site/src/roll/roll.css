@@ -13,11 +13,10 @@
 
 .scroller { flex: 1; min-width: 0; overflow-x: auto; scrollbar-width: thin }
 
-/* scrolling.stet counts on the narrowest step's two widths. */
 .stars, #grid {
   display: grid;
   grid-template-columns: repeat(var(--steps), minmax(0, 1fr));
-  min-width: calc(var(--steps) * var(--narrowest-step, 11px));
+  min-width: calc(var(--steps) * var(--narrowest-for-mouse));
 }
 
 .stars input {
@@ -75,7 +74,8 @@
 }
 
 @media (pointer: coarse) {
-  .roll { --star-row: 32px; --grid-height: 288px; --narrowest-step: 24px }
+  .roll { --star-row: 32px; --grid-height: 288px }
+  .stars, #grid { min-width: calc(var(--steps) * var(--narrowest-for-finger)) }
 }
 
 /* A contrast theme would wipe out the backgrounds that the grid is drawn with. */

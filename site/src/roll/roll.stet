@@ -5,6 +5,7 @@ import ../rules/melody { Melody, degree_count }
 import ../rules/passage { Passage }
 import ../rules/scale { Scale }
 import ../studio
+import ./scrolling
 import ./writing
 
 pub view Roll() {
@@ -19,7 +20,13 @@ pub view Roll() {
           <span>{studio.piece.scale.note_name(degree)}</span>
         }
       </div>
-      <div id="scroller" class="scroller" style.--steps={studio.piece.melody.steps.size}>
+      <div
+        id="scroller"
+        class="scroller"
+        style.--steps={studio.piece.melody.steps.size}
+        style.--narrowest-for-mouse="{scrolling.narrowest_for_mouse}px"
+        style.--narrowest-for-finger="{scrolling.narrowest_for_finger}px"
+      >
         <Stars tune={studio.piece.melody}/>
         <Grid tune={studio.piece.melody} scale={studio.piece.scale} passage={studio.piece.passage}/>
       </div>

@@ -51,7 +51,7 @@ fn sung(piece: Piece, index: Int, part: Part, step: Step) -> Tone {
   Tone {
     twin: twin.name,
     instrument: twin.instrument,
-    pitch: piece.scale.pitch(degree) + twin.register.semitones,
+    pitch: twin.pitch(piece.scale, degree),
     start: step.onset,
     length: held_until(part, step) - step.onset,
     is_marked: step.index == piece.melody.mark,

@@ -1,5 +1,7 @@
 // One voice of the piece: who it is, where it walks and how it sounds.
 import json { Json }
+import ./melody { Degree }
+import ./scale { Scale }
 import ./walk { Walk }
 
 // Each name reads the same in a mirror.
@@ -34,3 +36,8 @@ pub data Twin {
 }
 
 pub Twin is Json
+
+// The MIDI key at which the twin plays this degree of the scale.
+pub fn Twin.pitch(self, scale: Scale, degree: Degree) -> Int {
+  scale.pitch(degree) + @register.semitones
+}
