@@ -3,7 +3,7 @@ import json
 import test_tabs { BrowserTab, css, open_blank_tab, open_tab, wait }
 import ./rules/fixtures { trio }
 import ./rules/piece { Piece }
-import ./rules/room { Micros }
+import ./rules/time { Micros }
 import ./rules/tones { Tone }
 import ./rules/twin { Name }
 import ./sound/speaker { Speaker }

@@ -3,8 +3,8 @@ import widgets/toasts
 import ./rules/melody { Degree }
 import ./rules/pass { Pass }
 import ./rules/piece { Piece }
-import ./rules/room { Micros, second }
 import ./rules/score { Score }
+import ./rules/time { Micros, second }
 import ./rules/tones { Stretch, Tone }
 import ./sound/speaker { Speaker }
 import ./studio

@@ -6,7 +6,7 @@ import ./helpers {
 import ./rules/examples { Example }
 import ./rules/fixtures { crossing, crossing_with_eve, swung, trio }
 import ./rules/passage { Passage }
-import ./rules/room { second }
+import ./rules/time { second }
 import ./rules/twin { Name }
 
 with test_tabs, Tape = Reel {}, Speaker = FakeSpeaker {}

@@ -2,6 +2,7 @@
 import icons { Icon }
 import ../rules/room { Pace, tempo }
 import ../rules/score { Part, Step }
+import ../rules/time { in_seconds }
 import ../rules/twin { Twin }
 import ../rules/vector { Vector }
 import ../studio
@@ -43,7 +44,7 @@ view Row(twin: Twin, part: Part) {
     <strong>{twin.name.label}</strong>
     <TempoCurve part={part} pace={studio.piece.pace} mark={studio.piece.melody.mark}/>
     <span class="tempos">{describe_tempos(part)}</span>
-    <span class="entrance">"enters at " <b>{room.in_seconds(part.entrance())}</b></span>
+    <span class="entrance">"enters at " <b>{in_seconds(part.entrance())}</b></span>
   </button>
 }
 

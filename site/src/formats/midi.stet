@@ -1,8 +1,8 @@
 // One pass as a standard MIDI file, with a track for each twin. A file has only one tempo, so this
 // keeps MIDI's default, and the tempo curves are in where the notes fall.
 import ../rules/piece { Piece }
-import ../rules/room { Micros }
 import ../rules/score { Score }
+import ../rules/time { Micros }
 import ../rules/tones { Tone }
 import ../rules/twin { Instrument, Twin }
 

@@ -4,6 +4,7 @@ import ../rules/passage { Passage, longest_ease, quickest_tempo, slowest_tempo }
 import ../slider { Buttons, Slider }
 import ../studio
 import ../rules/room
+import ../rules/time { in_seconds }
 
 table Setting | label: Str | least: Int    | most: Int      | less: Str         | more: Str {
   length      | "Length"   | 0             | most_steps     | "Shorter passage" | "Longer passage"
@@ -50,7 +51,7 @@ pub view PassageSettings() {
     }
     <p id="parting">
       if studio.score.parting is some(time) {
-        "They stay together until " <b>{room.in_seconds(time)}</b> "."
+        "They stay together until " <b>{in_seconds(time)}</b> "."
       } else {
         "Give it a length to keep them together."
       }

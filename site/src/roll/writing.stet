@@ -3,7 +3,7 @@ import widgets/toasts
 import ../player
 import ../pointer { Press }
 import ../rules/melody { degree_count }
-import ../rules/room { second }
+import ../rules/time { second }
 import ../studio
 import ./cell { Cell }
 

@@ -1,11 +1,12 @@
 import ./score { Score }
+import ./time { second }
 
 test "in every example the twins enter apart, and the pass takes under half a minute" (
   example: Example,
 ) {
   score = Score(example.piece())
   expect Set.of(score.parts.map(part => part.entrance())).size == score.parts.size
-  expect score.length() < 30 * room.second
+  expect score.length() < 30 * second
 }
 
 test "only one example has a passage, and without it those twins would be seconds apart" (
@@ -21,5 +22,5 @@ test "only one example has a passage, and without it those twins would be second
   expect Set.of(Score(piece).parts.map(part => part.steps[last].start)).size == 1
   piece.passage.length = 0
   starts = Score(piece).parts.map(part => part.steps[last].start).sorted()
-  expect starts[starts.size - 1] - starts[0] > 2 * room.second
+  expect starts[starts.size - 1] - starts[0] > 2 * second
 }

@@ -1,6 +1,6 @@
 // Keeps the place in one pass through the piece. Sound has to be handed to the speaker a little
 // ahead of the ear, so the pass is dealt out in stretches that follow on from each other.
-import ./room { Micros, second }
+import ./time { Micros, second }
 import ./tones { Stretch }
 
 // The speaker needs this much warning to start a tone on time.

@@ -2,7 +2,8 @@
 // draws each twin from its own walk to one line across the slant. The walks are left as they are.
 import json { Json }
 import ./melody { Melody, most_steps }
-import ./room { Depth, Micros, Pace, Spot }
+import ./room { Depth, Pace, Spot }
+import ./time { Micros, second }
 import ./walk { Walk }
 
 pub const slowest_tempo = 40
@@ -47,7 +48,7 @@ pub fn Passage.step_time(self, pace: Pace) -> Micros {
   claim room.shortest_step <= result <= room.longest_step
 
   // It's an eighth note at that percentage of the pace, to within four microseconds.
-  claim 0 <= 30 * room.second * 100 / (pace * @tempo) - result <= 4
+  claim 0 <= 30 * second * 100 / (pace * @tempo) - result <= 4
 
   room.middle.step_time(pace) * 100 / @tempo
 }

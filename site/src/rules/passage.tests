@@ -1,8 +1,9 @@
 // The room rounds spots and sizes, so a figure here may be 0.01 s or 1 bpm from the exact one.
 import ./fixtures { Sketch, crossing, swung }
 import ./piece { Piece }
-import ./room { seconds }
+import ./room
 import ./score { Score }
+import ./time { in_seconds, seconds }
 
 // The tempos of a twin's steps from `first` to `last`, which count from 1.
 fn bpm(piece: Piece, twin: Int, first: Int, last: Int) -> List<Int> {
@@ -21,8 +22,7 @@ test "with no ease, only the passage's own steps change" {
   expect times(piece) == "0.00 3.65 7.66 9.48"
   expect bpm(piece, 0, 25, 33) == List.filled(8, 132) + [165]
   expect bpm(piece, 1, 25, 33) == List.filled(8, 132) + [105]
-  expect Score(piece).parts.map(part => room.in_seconds(part.steps[33].start))
-    == ["9.66 s", "9.77 s"]
+  expect Score(piece).parts.map(part => in_seconds(part.steps[33].start)) == ["9.66 s", "9.77 s"]
 }
 
 test "an ease of three gathers the twins by quarters, and parts them by quarters" {

@@ -3,9 +3,10 @@ import json { Json }
 import ./course { Course }
 import ./melody { Melody }
 import ./passage { Passage }
-import ./room { Micros, Pace }
+import ./room { Pace }
 import ./scale { Scale }
 import ./swing { Swing }
+import ./time { Micros }
 import ./twin { Instrument, Name, Register, Twin }
 import ./walk { Walk }
 

@@ -1,6 +1,7 @@
 // The room's trick: where a twin stands sets its size, and its size sets how long its steps take.
 import json { Json }
 import ./melody { steps_per_beat }
+import ./time { Micros, second }
 import ./vector { Vector }
 
 pub const floor_width = 1000
@@ -12,10 +13,6 @@ pub const hugest = 2500
 
 pub const slowest_pace = 50
 pub const quickest_pace = 180
-
-// Time is counted in whole microseconds, so that "the same instant" is exact and not just close.
-pub type Micros = Int
-pub const second: Micros = 1_000_000
 
 pub const shortest_step = second / 20
 pub const longest_step = 3 * second / 2
@@ -107,9 +104,3 @@ pub proof fn the_room_slants_one_way(from: Spot, to: Spot, pace: Pace) {
 pub fn tempo(step_time: Micros) -> Int {
   (60 * second / steps_per_beat + step_time / 2) / step_time
 }
-
-pub fn seconds(time: Micros) -> F64 { F64(time) / F64(second) }
-
-pub fn micros(time: F64) -> Micros { (time * F64(second)).round().to_int_clamped() }
-
-pub fn in_seconds(time: Micros) -> Text { "{seconds(time).to_fixed(2)} s" }

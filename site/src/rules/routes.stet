@@ -37,9 +37,7 @@ table lane(name: Name) -> Int {
   :viv  => 40
 }
 
-pub fn Route.walk(self, name: Name) -> Walk {
-  guided_by(waypoints(self)).moved(Vector(1.0, -1.0) * F64(lane(name)))
-}
+pub fn Route.walk(self, name: Name) -> Walk { guided_by(waypoints(self)).in_lane(lane(name)) }
 
 pub fn wander(edit rng: Rng) -> Walk {
   guided_by(List.filled_by(rng.between(4, 6), _ => (rng.between(40, 960), rng.between(40, 960))))

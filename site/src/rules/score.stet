@@ -2,8 +2,9 @@
 // Times are counted from the first entrance.
 import ./melody { Degree, Melody }
 import ./piece { Piece }
-import ./room { Micros, longest_step }
+import ./room { longest_step }
 import ./swing { Swing, lateness }
+import ./time { Micros }
 
 const longest_part = melody.most_steps * longest_step
 

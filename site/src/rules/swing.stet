@@ -1,6 +1,7 @@
 // Swing makes the notes on the off-beats late. It moves no step, so it changes nobody's tempo.
 import ./melody { steps_per_beat }
-import ./room { Micros, longest_step }
+import ./room { longest_step }
+import ./time { Micros }
 
 pub const most_swing = 50
 

@@ -3,8 +3,8 @@ import ./examples { Example }
 import ./fixtures { Sketch, crossing, swung, trio }
 import ./passage { Passage }
 import ./piece { Piece }
-import ./room { seconds }
 import ./score { Score }
+import ./time { in_seconds, seconds }
 import ./tones { Tone }
 
 fn played(piece: Piece, twin: Int) -> List<Tone> {
@@ -35,7 +35,7 @@ test "even the quickest steps swing" {
   piece.melody.move_mark(0)
   twin = each(0, 1)
   expect times(piece, twin, [1, 2, 3, 4], decimals: 3) == "0.000 0.100 0.133 0.233"
-  expect played(piece, twin).size == 45 and room.in_seconds(Score(piece).length()) == "3.20 s"
+  expect played(piece, twin).size == 45 and in_seconds(Score(piece).length()) == "3.20 s"
 }
 
 // The star is three and a half steps in, which takes Ada 0.35 s, Bob 0.875 and Eve 2.1875.

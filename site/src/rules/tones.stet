@@ -1,9 +1,10 @@
 // Turns a stretch of the score into the tones that begin in it.
 import ./melody { Degree }
 import ./piece { Piece }
-import ./room { Micros }
+import ./room
 import ./score { Part, Score, Step }
 import ./swing { lateness }
+import ./time { Micros }
 import ./twin { Instrument, Name, Twin }
 
 pub data Tone {

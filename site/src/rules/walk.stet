@@ -2,7 +2,8 @@
 // has, so it's also the twin's tempo curve, wherever a passage doesn't draw the twin away from it.
 import json { Json }
 import ./melody { StepCount }
-import ./room { Micros, Pace, Shift, Spot }
+import ./room { Pace, Shift, Spot }
+import ./time { Micros }
 import ./vector { Vector }
 
 pub const leg_count = 48
@@ -122,8 +123,9 @@ pub proof fn the_tempo_follows_the_walk(walk: Walk, step: Int, step_count: StepC
 
 pub fn Walk.reversed(self) -> Walk { Walk { spots: @spots.reversed() } }
 
-// Any part that meets a wall goes along it.
-pub fn Walk.moved(self, by: Vector) -> Walk {
+// The same walk, this far to one side across the slant. Any part that meets a wall goes along it.
+pub fn Walk.in_lane(self, lane: Int) -> Walk {
+  by = Vector(1.0, -1.0) * F64(lane)
   Walk { spots: @spots.map(spot => Spot.nearest(spot.point() + by)) }
 }
 

@@ -2,8 +2,8 @@
 import browser
 import ../formats/wav { sample_rate }
 import ../rules/piece { Piece }
-import ../rules/room { second }
 import ../rules/score { Score }
+import ../rules/time { second }
 import ../rules/tones { Tone }
 import ./synth { Synth }
 

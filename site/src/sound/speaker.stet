@@ -1,6 +1,6 @@
 // The page's way out to the ear. It's a port so that tests can listen.
 import browser
-import ../rules/room { Micros, micros }
+import ../rules/time { Micros, micros }
 import ../rules/tones { Tone }
 import ./synth { Synth }
 

@@ -1,7 +1,7 @@
-// Builds each tone from sine waves, and plays it in a small echoing room.
+// Builds each tone from sine waves, and plays it with a little echo.
 import browser
 import random
-import ../rules/room { Micros, micros, seconds }
+import ../rules/time { Micros, micros, seconds }
 import ../rules/tones { Tone }
 import ./timbre { Partial }
 
@@ -17,25 +17,25 @@ const fades_to_silence = 7.0
 const echo_seconds = 1.8
 const echo_level = 0.3
 
-// Tones go into the `bus`, and from there through the `room` to the output.
-pub type Synth { context: BaseAudioContext, room: GainNode, bus: GainNode }
+// Tones go into the `bus`, and from there through the `effects`, an echo and a limiter.
+pub type Synth { context: BaseAudioContext, effects: GainNode, bus: GainNode }
 
 pub fn Synth.new(context: BaseAudioContext) -> Synth {
   // Six twins on one note add up to more than a speaker can take.
   limiter = DynamicsCompressorNode(context, threshold: -9, knee: 6, ratio: 20, attack: 0.001)
   limiter.connect(context.destination)
 
-  space = GainNode(context)
+  effects = GainNode(context)
   echo = ConvolverNode(context, buffer: fading_noise(context))
   echo_volume = GainNode(context, gain: echo_level)
-  space.connect(limiter)
-  space.connect(echo)
+  effects.connect(limiter)
+  effects.connect(echo)
   echo.connect(echo_volume)
   echo_volume.connect(limiter)
 
   bus = GainNode(context)
-  bus.connect(space)
-  Synth { context, room: space, bus }
+  bus.connect(effects)
+  Synth { context, effects, bus }
 }
 
 fn fading_noise(context: BaseAudioContext) -> AudioBuffer {
@@ -66,7 +66,7 @@ pub fn Synth.play_recorded(self, sound: AudioBuffer, time: Micros) {
 pub fn Synth.hush(edit self) {
   @bus.gain.set_target_at_time(0, @context.current_time, 0.008)
   @bus = GainNode(@context)
-  @bus.connect(@room)
+  @bus.connect(@effects)
 }
 
 // Sends a tone straight to `output`, with no echo.

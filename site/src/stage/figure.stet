@@ -1,15 +1,15 @@
 // A twin at life size, with its feet at the origin. They differ only in the color of their coats.
 
-// `stride` swings the limbs, from -1 to 1, and `song` opens the mouth, from 0 to 1.
+// `stride` moves the limbs, from -1 to 1, and `song` opens the mouth, from 0 to 1.
 pub view Figure(stride: F64 = 0.0, song: F64 = 0.0) {
-  swing = (stride * 20.0).round_to(1)
+  limb_angle = (stride * 20.0).round_to(1)
 
   <ellipse class="shadow" rx="24" ry="6"/>
   <g transform="translate(0 {(3.0 * stride.abs() - 3.0).round_to(1)})">
-    <path class="leg" d="M-7 -32V0h-3" transform="rotate({swing} -7 -32)"/>
-    <path class="leg" d="M7 -32V0h3" transform="rotate({-swing} 7 -32)"/>
-    <Arm side={-1.0} lift={song * 24.0 + swing / 2.0}/>
-    <Arm side={1.0} lift={song * 24.0 - swing / 2.0}/>
+    <path class="leg" d="M-7 -32V0h-3" transform="rotate({limb_angle} -7 -32)"/>
+    <path class="leg" d="M7 -32V0h3" transform="rotate({-limb_angle} 7 -32)"/>
+    <Arm side={-1.0} lift={song * 24.0 + limb_angle / 2.0}/>
+    <Arm side={1.0} lift={song * 24.0 - limb_angle / 2.0}/>
     <path class="coat" d="M-10 -80H10Q16 -60 23 -31Q0 -24 -23 -31Q-16 -60 -10 -80Z"/>
     <path class="buttons" d="M0 -63v0M0 -53v0M0 -43v0"/>
     <path class="hair" d="M-20 -82V-99A20 21 0 0 1 20 -99V-82Q0 -77 -20 -82Z"/>

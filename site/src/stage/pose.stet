@@ -1,8 +1,8 @@
 // What a twin is doing at an instant. It depends on nothing but the time, so the room looks the
 // same whether that instant was reached by playing or by scrubbing.
 import math { pi }
-import ../rules/room { Micros, second }
 import ../rules/score { Part }
+import ../rules/time { Micros, second }
 
 const mouth_open_for = second / 4
 

@@ -1,7 +1,8 @@
 // Everything in the room that moves with the music.
 import ../player
-import ../rules/room { Spot, second }
+import ../rules/room { Spot }
 import ../rules/score { Part }
+import ../rules/time { second }
 import ../rules/twin { Name, Twin }
 import ../studio
 import ./drawing

@@ -1,8 +1,8 @@
 // The tangle's layout. Time runs to the right. Above, each twin is a thread that rises as it gets
 // ahead of the others, so threads touch where twins are on the same note. Below, each twin has a
 // lane with a tick for every note.
-import ../rules/room { Micros, second }
 import ../rules/score { Part, Score }
+import ../rules/time { Micros, second }
 import ../rules/vector { Vector }
 
 pub const height = 222.0

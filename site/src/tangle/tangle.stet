@@ -1,8 +1,8 @@
 // The whole pass at a glance, with a playhead to drag.
 import ../player
 import ../pointer { Press }
-import ../rules/room { in_seconds, second }
 import ../rules/score { Part }
+import ../rules/time { in_seconds, second, seconds }
 import ../rules/twin { Name }
 import ../studio
 import ../svg
@@ -59,8 +59,8 @@ view Timeline() {
     role="slider"
     aria-label="Playhead"
     aria-valuemin="0"
-    aria-valuemax={room.seconds(@layout.length).round_to(1)}
-    aria-valuenow={room.seconds(player.position).round_to(1)}
+    aria-valuemax={seconds(@layout.length).round_to(1)}
+    aria-valuenow={seconds(player.position).round_to(1)}
     on.pointerdown={@press.land(event)}
     on.mousedown={if @press.hold() is some(landing) { seek(landing) }}
     on.pointermove={if @press.drag(event) { seek(event) }}
