@@ -169,6 +169,12 @@ pub proof fn swing_changes_no_beat(piece: Piece, unswung: Piece, index: Int, bea
   spec even = Score(unswung).parts[index]
   claim beat_length(swung, beat) == beat_length(even, beat)
   claim every i, step in swung.steps { step.length == even.steps[i].length }
+
+  // Either way, a beat is two steps of one tempo curve.
+  spec curve = piece.tempo_curve(index)
+  prove unswung.tempo_curve(index) == curve
+  prove beat_length(swung, beat) == curve[2 * beat] + curve[2 * beat + 1]
+  prove beat_length(even, beat) == curve[2 * beat] + curve[2 * beat + 1]
 }
 
 // With no swing, every note is heard as its step begins.
